@@ -1,0 +1,19 @@
+# Notes
+
+## Open questions
+- **What is a failure?** SPEC.md doesn't say. Here it's a seen move from a healthy state straight
+  to one that is down. So `broken, off shift, broken` isn't a second failure, but neither is
+  `running, maintenance, broken` a first one, and nor is being found broken after a silence. Those
+  are counted beside the failures, and stay out of the mean time between failures.
+- **Should a late report be worked in?** Here a report that's older than its entity's latest is
+  refused, since only totals are kept. So one dated far in the future blocks its entity until then.
+- **Does a longest stay have to be seen whole?** SPEC.md only keeps such visits out of averages.
+  Here the longest stay includes them, so that an outage that is still going on isn't hidden.
+
+## Rules that must always hold
+1. For each entity, time in all states plus unknown time equals the observed span exactly.
+2. Repeating a state never starts a new visit, unless the previous report had expired.
+3. A visit whose start or end wasn't seen stays out of average visit lengths.
+4. Nothing is made up about a silence: it's in no state, and no move is counted across it.
+5. Excused and unknown time count neither for availability nor against it.
+6. A report changes only its own entity, and one that's refused changes nothing.
