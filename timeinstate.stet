@@ -4,5 +4,13 @@
 pub module
 
 import ./core/elapsed
+import ./core/summary
+import ./core/timeline
+import ./core/visits
 
 pub type Elapsed = elapsed.Elapsed
+pub type OutOfOrder = timeline.OutOfOrder
+pub type StateTotals = visits.StateTotals
+pub type Summary<State> = summary.Summary<State>
+pub type Timeline<State> = timeline.Timeline<State>
+pub type Visits = visits.Visits

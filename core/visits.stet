@@ -1,0 +1,48 @@
+// Totals of the visits to one state.
+
+import ./elapsed { Elapsed }
+
+// How much of a visit was seen.
+internal type VisitKind =
+  | complete  // Both its start and its end were seen.
+  | partial   // It's over, but its start or its end wasn't seen.
+  | ongoing   // It isn't over yet.
+
+// Some visits of one kind. Their lengths only include the time that was seen.
+pub data Visits { count: Int = 0, time: Elapsed = 0, longest: Elapsed = 0 }
+
+pub data StateTotals {
+  complete: Visits = Visits {},
+  partial: Visits = Visits {},
+  ongoing: Visits = Visits {},
+}
+
+// All the time that was seen in the state, in visits of every kind.
+pub fn StateTotals.time(self) -> Elapsed { @complete.time + @partial.time + @ongoing.time }
+
+pub fn StateTotals.visit_count(self) -> Int { @complete.count + @partial.count + @ongoing.count }
+
+// The longest unbroken time that was seen in the state, in a visit of any kind.
+pub fn StateTotals.longest_stay(self) -> Elapsed {
+  max(@complete.longest, max(@partial.longest, @ongoing.longest))
+}
+
+// The average length of the complete visits, rounded down to a microsecond, if there are any.
+pub fn StateTotals.mean_visit(self) -> Elapsed? {
+  if @complete.count > 0 { @complete.time / @complete.count } else { none }
+}
+
+internal fn StateTotals.add_visit(edit self, kind: VisitKind, length: Elapsed) {
+  visit = Visits { count: 1, time: length, longest: length }
+  match kind {
+    :complete => @complete.add(visit)
+    :partial => @partial.add(visit)
+    :ongoing => @ongoing.add(visit)
+  }
+}
+
+fn Visits.add(edit self, other: Visits) {
+  @count += other.count
+  @time += other.time
+  @longest = max(@longest, other.longest)
+}

@@ -1,0 +1,17 @@
+import timeinstate { Elapsed, Timeline, Visits }
+
+pub type Machine = running | idle | broken | service
+
+pub fn minute(n: Int) -> Moment { Moment.epoch() + n * 1m }
+pub fn minutes(n: Int) -> Elapsed { Elapsed.from(n * 1m) }
+
+pub fn one_visit(length: Int) -> Visits {
+  Visits { count: 1, time: minutes(length), longest: minutes(length) }
+}
+
+// Each report is a minute and a state.
+pub fn timeline_of(reports: [(Int, Machine)]) -> Timeline<Machine> {
+  var timeline = Timeline.new(reports[0].1, minute(reports[0].0))
+  for (at, state) in reports[1..] { timeline.report(state, minute(at)) }
+  timeline
+}
