@@ -9,6 +9,7 @@ import ./core/timeline
 import ./core/visits
 
 pub type Elapsed = elapsed.Elapsed
+pub type Lifetime = timeline.Lifetime
 pub type OutOfOrder = timeline.OutOfOrder
 pub type StateTotals = visits.StateTotals
 pub type Summary<State> = summary.Summary<State>

@@ -4,6 +4,9 @@ import ./elapsed { Elapsed }
 import ./summary { Summary }
 import ./visits { VisitKind }
 
+// How long a report is believed, if no other follows it.
+pub type Lifetime = Duration where it > 0s
+
 // A report or a summary was dated before a report that has already been counted.
 pub data OutOfOrder { at: Moment, latest_report: Moment }
 
@@ -15,6 +18,7 @@ pub OutOfOrder is Shown {
 type Visit<State: Key + Copy + Owned> { state: State, since: Moment, start_was_seen: Bool }
 
 pub type Timeline<State: Key + Copy + Owned> {
+  expires_after: Lifetime?,
   pub readonly latest_report: Moment,
   visit: Visit<State>,
 
@@ -22,9 +26,11 @@ pub type Timeline<State: Key + Copy + Owned> {
   past: Summary<State>,
 }
 
-// Begins with an entity's first report. Nobody saw that visit start.
-pub fn Timeline.new(state: State, at: Moment) -> Timeline<State> {
+// Begins with an entity's first report. Nobody saw that visit start. If `expires_after` is none,
+// each report holds until the next, which suits a source that only reports changes.
+pub fn Timeline.new(state: State, at: Moment, expires_after: Lifetime?) -> Timeline<State> {
   Timeline {
+    expires_after,
     latest_report: at,
     visit: Visit { state, since: at, start_was_seen: false },
     past: Summary.new(),
@@ -36,7 +42,11 @@ pub fn Timeline.new(state: State, at: Moment) -> Timeline<State> {
 pub fn Timeline.report(edit self, state: State, at: Moment) fails OutOfOrder {
   @check_order(at)
 
-  if state != @visit.state {
+  if @expiry_before(at) is some(expiry) {
+    @past.add_visit(@visit.state, :partial, Elapsed.from(expiry - @visit.since))
+    @past.add_unknown(Elapsed.from(at - expiry))
+    @visit = Visit { state, since: at, start_was_seen: false }
+  } else if state != @visit.state {
     kind: VisitKind = if @visit.start_was_seen { :complete } else { :partial }
     @past.add_visit(@visit.state, kind, Elapsed.from(at - @visit.since))
     @visit = Visit { state, since: at, start_was_seen: true }
@@ -50,8 +60,21 @@ pub fn Timeline.summary(self, at: Moment) -> Summary<State> fails OutOfOrder {
   @check_order(at)
 
   var summary = @past
-  summary.add_visit(@visit.state, :ongoing, Elapsed.from(at - @visit.since))
+  if @expiry_before(at) is some(expiry) {
+    summary.add_visit(@visit.state, :partial, Elapsed.from(expiry - @visit.since))
+    summary.add_unknown(Elapsed.from(at - expiry))
+  } else {
+    summary.add_visit(@visit.state, :ongoing, Elapsed.from(at - @visit.since))
+  }
+
   summary
+}
+
+// When the latest report expired, if that was before `at`. It still holds at the very end of its
+// lifetime, so that reports which come exactly one lifetime apart leave no gap.
+fn Timeline.expiry_before(self, at: Moment) -> Moment? {
+  lifetime = try @expires_after
+  if at - @latest_report > lifetime { @latest_report + lifetime } else { none }
 }
 
 // Totals can't be taken apart again, so there's no going back before the latest report.

@@ -1,4 +1,4 @@
-import timeinstate { Elapsed, Timeline, Visits }
+import timeinstate { Elapsed, Lifetime, Timeline, Visits }
 
 pub type Machine = running | idle | broken | service
 
@@ -10,8 +10,11 @@ pub fn one_visit(length: Int) -> Visits {
 }
 
 // Each report is a minute and a state.
-pub fn timeline_of(reports: [(Int, Machine)]) -> Timeline<Machine> {
-  var timeline = Timeline.new(reports[0].1, minute(reports[0].0))
+pub fn timeline_of(
+  reports: [(Int, Machine)],
+  expires_after: Lifetime? = none,
+) -> Timeline<Machine> {
+  var timeline = Timeline.new(reports[0].1, minute(reports[0].0), expires_after)
   for (at, state) in reports[1..] { timeline.report(state, minute(at)) }
   timeline
 }

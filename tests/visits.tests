@@ -63,7 +63,7 @@ data Job { product: Text, speed: Int }
 
 test "a state can be a record of the user's own" {
   slow = Job { product: "bolts", speed: 1 }
-  var timeline = Timeline.new(slow, minute(0))
+  var timeline = Timeline.new(slow, minute(0), expires_after: none)
   timeline.report(Job { ..slow, speed: 2 }, minute(3))
   expect timeline.summary(minute(4)).of(slow).time() == minutes(3)
 }
