@@ -10,6 +10,7 @@ import ./core/visits
 
 pub type Elapsed = elapsed.Elapsed
 pub type Lifetime = timeline.Lifetime
+pub type NextState<State> = summary.NextState<State>
 pub type OutOfOrder = timeline.OutOfOrder
 pub type StateTotals = visits.StateTotals
 pub type Summary<State> = summary.Summary<State>

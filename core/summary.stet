@@ -12,12 +12,35 @@ pub type Summary<State: Key + Copy + Owned> {
 
   // Each state that was reported, in the order that they were first seen.
   pub readonly states: Map<State, StateTotals>,
+
+  // How often each move was seen, by `(from, to)`. A change across a silence isn't a move, since
+  // anything may have come between.
+  pub readonly moves: Map<(State, State), Int>,
 }
 
-pub fn Summary.new() -> Summary<State> { Summary { span: 0, unknown: 0, states: Map() } }
+// One of the states that followed another. `share` is its part of those moves, from 0 to 1.
+pub data NextState<State: Key + Copy + Owned> { state: State, count: Int, share: F64 }
+
+pub fn Summary.new() -> Summary<State> {
+  Summary { span: 0, unknown: 0, states: Map(), moves: Map() }
+}
 
 // The totals are all zero for a state that was never reported.
 pub fn Summary.of(self, state: State) -> StateTotals { @states.get(state) else StateTotals {} }
+
+pub fn Summary.move_count(self, from: State, to: State) -> Int { @moves.get((from, to)) else 0 }
+
+// What came after a state, commonest first. Ties are in the order that they were first seen.
+pub fn Summary.next_states(self, from: State) -> List<NextState<State>> {
+  exits = @moves.filter((move, _) => move.0 == from)
+  total = exits.values().sum()
+  var next = exits.map((move, count) => {
+    NextState { state: move.1, count, share: F64(count) / F64(total) }
+  })
+
+  next.sort_with((a, b) => a.count > b.count)
+  next
+}
 
 internal fn Summary.add_visit(edit self, state: State, kind: VisitKind, length: Elapsed) {
   @states.get_or_insert(state, StateTotals {}).add_visit(kind, length)
@@ -28,3 +51,5 @@ internal fn Summary.add_unknown(edit self, length: Elapsed) {
   @unknown += length
   @span += length
 }
+
+internal fn Summary.add_move(edit self, from: State, to: State) { @moves.increment((from, to)) }
