@@ -6,6 +6,7 @@ pub module
 import ./core/elapsed
 import ./core/summary
 import ./core/timeline
+import ./core/tracker
 import ./core/visits
 
 pub type Elapsed = elapsed.Elapsed
@@ -15,4 +16,5 @@ pub type OutOfOrder = timeline.OutOfOrder
 pub type StateTotals = visits.StateTotals
 pub type Summary<State> = summary.Summary<State>
 pub type Timeline<State> = timeline.Timeline<State>
+pub type Tracker<Entity, State> = tracker.Tracker<Entity, State>
 pub type Visits = visits.Visits

@@ -1,10 +1,11 @@
-// Where the time went, up to some moment.
+// Where the time went, for one entity or for several together.
 
 import ./elapsed { Elapsed }
 import ./visits { StateTotals, VisitKind }
 
 pub type Summary<State: Key + Copy + Owned> {
-  // The observed span, from the first report to the moment of the summary.
+  // The observed span, from the first report to the moment of the summary. For several entities,
+  // it's the sum of their spans.
   pub readonly span: Elapsed,
 
   // The part of the span that no report covers.
@@ -21,6 +22,7 @@ pub type Summary<State: Key + Copy + Owned> {
 // One of the states that followed another. `share` is its part of those moves, from 0 to 1.
 pub data NextState<State: Key + Copy + Owned> { state: State, count: Int, share: F64 }
 
+// A summary of no entities, to add others to.
 pub fn Summary.new() -> Summary<State> {
   Summary { span: 0, unknown: 0, states: Map(), moves: Map() }
 }
@@ -40,6 +42,15 @@ pub fn Summary.next_states(self, from: State) -> List<NextState<State>> {
 
   next.sort_with((a, b) => a.count > b.count)
   next
+}
+
+// Pools another entity's summary with this one. Don't add two of the same entity, since each covers
+// all of its time so far.
+pub fn Summary.add(edit self, other: Summary<State>) {
+  for state, totals in other.states { @states.get_or_insert(state, StateTotals {}).add(totals) }
+  for move, count in other.moves { @moves.get_or_insert(move, 0) += count }
+  @unknown += other.unknown
+  @span += other.span
 }
 
 internal fn Summary.add_visit(edit self, state: State, kind: VisitKind, length: Elapsed) {

@@ -41,6 +41,12 @@ internal fn StateTotals.add_visit(edit self, kind: VisitKind, length: Elapsed) {
   }
 }
 
+internal fn StateTotals.add(edit self, other: StateTotals) {
+  @complete.add(other.complete)
+  @partial.add(other.partial)
+  @ongoing.add(other.ongoing)
+}
+
 fn Visits.add(edit self, other: Visits) {
   @count += other.count
   @time += other.time
