@@ -1,6 +1,12 @@
-import timeinstate { Elapsed, Lifetime, Timeline, Visits }
+import timeinstate { Elapsed, Lifetime, Role, Timeline, Visits }
 
 pub type Machine = running | idle | broken | service
+
+pub table role_of(state: Machine) -> Role {
+  :running or :idle => :healthy
+  :service          => :excused
+  :broken           => :down
+}
 
 pub fn minute(n: Int) -> Moment { Moment.epoch() + n * 1m }
 pub fn minutes(n: Int) -> Elapsed { Elapsed.from(n * 1m) }

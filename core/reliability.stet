@@ -1,0 +1,72 @@
+// Availability and failures, for whichever states the user calls healthy or excused.
+
+import ./elapsed { Elapsed }
+import ./summary { Summary }
+
+pub type Role =
+  | healthy
+  | excused  // It counts neither way, as planned maintenance may.
+  | down
+
+pub data Reliability {
+  // These four add up to the span.
+  healthy: Elapsed = 0,
+  excused: Elapsed = 0,
+  down: Elapsed = 0,
+  unknown: Elapsed = 0,
+
+  // Seen moves from a healthy state to one that's down.
+  failures: Int = 0,
+
+  // Moves from an excused state to one that's down. These aren't failures, or a machine that stays
+  // broken would fail again after each night off.
+  down_after_excused: Int = 0,
+
+  // Visits that were already down at a first report, or after a silence. These aren't failures
+  // either, since nobody saw whether there was a new one.
+  found_down: Int = 0,
+}
+
+// The roles aren't stored, so one summary can be judged in several ways.
+pub fn Reliability.new<State: Key + Copy + Owned>(
+  summary: Summary<State>,
+  role_of: pure fn(State) -> Role,
+) -> Reliability {
+  var reliability = Reliability { unknown: summary.unknown }
+  for state, totals in summary.states {
+    match role_of(state) {
+      :healthy => reliability.healthy += totals.time()
+      :excused => reliability.excused += totals.time()
+      :down => {
+        reliability.down += totals.time()
+        reliability.found_down += totals.visit_count()
+      }
+    }
+  }
+
+  for (from, to), count in summary.moves {
+    if role_of(to) != :down { continue }
+
+    // A visit that began with a move was seen to start, so it wasn't found down.
+    reliability.found_down -= count
+    match role_of(from) {
+      :healthy => reliability.failures += count
+      :excused => reliability.down_after_excused += count
+      :down => {}  // It's the same outage.
+    }
+  }
+
+  reliability
+}
+
+// The healthy part of the time that was healthy or down, from 0 to 1, if there was any.
+pub fn Reliability.availability(self) -> F64? {
+  counted = @healthy + @down
+  if counted > 0 { F64(@healthy) / F64(counted) } else { none }
+}
+
+// The healthy time for each failure, rounded down to a microsecond, if there were any. It includes
+// healthy time that hasn't ended in a failure, since leaving out the long runs would bias it.
+pub fn Reliability.mean_time_between_failures(self) -> Elapsed? {
+  if @failures > 0 { @healthy / @failures } else { none }
+}

@@ -1,0 +1,58 @@
+import timeinstate { Reliability }
+import ./helpers { minute, minutes, role_of, timeline_of }
+
+test "excused and unknown time count neither way" {
+  timeline = timeline_of(
+    [(0, :running), (40, :broken), (55, :service), (70, :idle), (90, :broken), (95, :running)],
+    expires_after: 1h,
+  )
+
+  reliability = Reliability(timeline.summary(minute(200)), role_of)
+  expect reliability == Reliability {
+    healthy: minutes(120),
+    excused: minutes(15),
+    down: minutes(20),
+    unknown: minutes(45),
+    failures: 2,
+  }
+
+  expect reliability.availability() == 6.0 / 7.0
+  expect reliability.mean_time_between_failures() == minutes(60)
+}
+
+test "one summary can be judged with different roles" {
+  summary = timeline_of([(0, :running), (10, :idle), (20, :broken)]).summary(minute(40))
+  strict = Reliability(summary, state => if state == :running { :healthy } else { :down })
+  expect Reliability(summary, role_of).availability() == 0.5
+  expect strict.availability() == 0.25
+
+  // The move from idle to broken is part of the same outage.
+  expect strict.failures == 1 and strict.found_down == 0
+}
+
+test "an outage that's interrupted by excused time or a silence is one failure" {
+  timeline = timeline_of(
+    [(0, :running), (5, :broken), (6, :service), (7, :broken), (99, :broken)],
+    expires_after: 10m,
+  )
+
+  reliability = Reliability(timeline.summary(minute(100)), role_of)
+  expect reliability.failures == 1
+  expect reliability.down_after_excused == 1 and reliability.found_down == 1
+}
+
+test "a machine that was only seen broken is never available, but has no known failure" {
+  reliability = Reliability(timeline_of([(0, :broken)]).summary(minute(5)), role_of)
+  expect reliability.availability() == 0.0 and reliability.found_down == 1
+  expect reliability.mean_time_between_failures() is none
+}
+
+test "with nothing to go on, there are no figures" {
+  summary = each(
+    timeline_of([(0, :service)]).summary(minute(5)),
+    timeline_of([(0, :running)]).summary(minute(0)),
+  )
+
+  reliability = Reliability(summary, role_of)
+  expect reliability.availability() is none and reliability.mean_time_between_failures() is none
+}
