@@ -1,0 +1,122 @@
+// Compares the package with a slow model. That keeps every report, writes out what was known in
+// each minute, and reads the visits off the runs of equal states.
+
+import timeinstate { Elapsed, Lifetime, OutOfOrder, Reliability, Role, Summary, Tracker, Visits }
+import ./helpers { Machine, minute, minutes, role_of }
+
+data Report { entity: Bool, state: Machine, at: Int }
+
+// A state of none is unknown.
+data Stretch { state: Machine?, length: Int }
+
+// Each report takes no time, and is followed by the minutes until the next.
+fn runs_of(reports: [Report], lifetime: Int?, now: Int) -> List<Stretch> {
+  var tape = List<Stretch>()
+  for index, report in reports {
+    tape.push(Stretch { state: report.state, length: 0 })
+    for age in 0..(reports.get(index + 1)?.at else now) - report.at {
+      has_expired = lifetime is some(limit) and age >= limit
+      tape.push(Stretch { state: if has_expired { none } else { report.state }, length: 1 })
+    }
+  }
+
+  tape
+    .chunks_by(stretch => stretch.state)
+    .map(run => Stretch { state: run[0].state, length: run.sum(stretch => stretch.length) })
+}
+
+// A run, with what's known of its neighbors.
+data Run { state: Machine?, length: Int, before: Machine?, after: Machine?, is_last: Bool }
+
+fn model_of(reports: [Report], lifetime: Int?, now: Int) -> List<Run> {
+  runs = runs_of(reports, lifetime, now)
+  List.filled_by(runs.size, index => Run {
+    state: runs[index].state,
+    length: runs[index].length,
+    before: runs.get(index - 1)?.state,
+    after: runs.get(index + 1)?.state,
+    is_last: index == runs.size - 1,
+  })
+}
+
+fn Run.is_complete(self) -> Bool { @before is not none and @after is not none }
+fn time_of(runs: [Run]) -> Elapsed { minutes(runs.sum(run => run.length)) }
+fn role(state: Machine?) -> Role? { role_of(try state) }
+
+fn visits_of(runs: [Run]) -> Visits {
+  longest = runs.map(run => run.length).max() else 0
+  Visits { count: runs.size, time: time_of(runs), longest: minutes(longest) }
+}
+
+fn expect_same(summary: Summary<Machine>, runs: [Run]) {
+  expect summary.span == time_of(runs)
+  expect summary.unknown == time_of(runs.filter(run => run.state is none))
+  for state in Machine.all {
+    visits = runs.filter(run => run.state == state)
+    complete = visits.filter(run => run.is_complete())
+    totals = summary.of(state)
+    expect summary.states.has(state) == (visits.size > 0)
+    expect totals.complete == visits_of(complete)
+    expect totals.ongoing == visits_of(visits.filter(run => run.is_last))
+    expect totals.partial == visits_of(visits.filter(run => not (run.is_last or run.is_complete())))
+    expect totals.longest_stay() == visits_of(visits).longest
+    expect totals.mean_visit()
+      == if complete.is_empty() { none } else { some(time_of(complete) / complete.size) }
+
+    for to in Machine.all {
+      expect summary.move_count(state, to) == visits.count(run => run.after == to)
+    }
+
+    next_states = summary.next_states(state)
+    exits = visits.filter_map(run => run.after)
+    expect next_states.size == Set.of(exits).size
+    expect next_states.map(next => -next.count).is_sorted()
+    for next in next_states {
+      expect next.count == exits.count(to => to == next.state)
+      expect next.share == F64(next.count) / F64(exits.size)
+    }
+  }
+
+  down = runs.filter(run => role(run.state) == :down)
+  expect Reliability(summary, role_of) == Reliability {
+    healthy: time_of(runs.filter(run => role(run.state) == :healthy)),
+    excused: time_of(runs.filter(run => role(run.state) == :excused)),
+    down: time_of(down),
+    unknown: summary.unknown,
+    failures: down.count(run => role(run.before) == :healthy),
+    down_after_excused: down.count(run => role(run.before) == :excused),
+    found_down: down.count(run => run.before is none),
+  }
+}
+
+// The numbers are small, so that ties and reports right at an expiry are common.
+type Delay = Int where -1 <= it <= 5
+type Wait = Int where 0 <= it <= 5
+type Limit = Int where 1 <= it <= 4
+data Step { entity: Bool, state: Machine, delay: Delay, wait: Wait }
+
+test "every summary agrees with the model" (steps: List<Step>, lifetime: Limit?) {
+  var tracker = Tracker<Bool, Machine>.new(lifetime.map(limit => Lifetime(limit * 1m)))
+  var accepted = List<Report>(), clock = 0
+  for step in steps {
+    clock += step.delay
+    if accepted.any(report => report.entity == step.entity and report.at > clock) {
+      expect tracker.report(step.entity, step.state, minute(clock)) fails OutOfOrder { .. }
+    } else {
+      tracker.report(step.entity, step.state, minute(clock))
+      accepted.push(Report { entity: step.entity, state: step.state, at: clock })
+    }
+
+    now = (accepted.map(report => report.at).max() else clock) + step.wait
+    var all_runs = List<Run>()
+    for entity in [false, true] {
+      runs = model_of(accepted.filter(report => report.entity == entity), lifetime, now)
+      summary = tracker.summary(entity, minute(now))
+      expect (summary is none) == runs.is_empty()
+      if summary is some(found) { expect_same(found, runs) }
+      all_runs.append(runs)
+    }
+
+    expect_same(tracker.total(minute(now)), all_runs)
+  }
+}
