@@ -18,6 +18,8 @@ pub type Summary<State: Key + Copy + Owned> {
   // anything may have come between.
   pub readonly moves: Map<(State, State), Int>,
 }
+  // No time is lost, and none is counted twice.
+  claim total_time(@states.values()) + i128(@unknown) == i128(@span)
 
 // One of the states that followed another. `share` is its part of those moves, from 0 to 1.
 pub data NextState<State: Key + Copy + Owned> { state: State, count: Int, share: F64 }
@@ -47,7 +49,16 @@ pub fn Summary.next_states(self, from: State) -> List<NextState<State>> {
 // Pools another entity's summary with this one. Don't add two of the same entity, since each covers
 // all of its time so far.
 pub fn Summary.add(edit self, other: Summary<State>) {
-  for state, totals in other.states { @states.get_or_insert(state, StateTotals {}).add(totals) }
+  claim @span == old @span + other.span and @unknown == old @unknown + other.unknown
+
+  for index in 0..other.states.size {
+    invariant total_time(@states.values())
+      == total_time(old @states.values()) + total_time(other.states.values()[..index])
+
+    totals = other.states.value_at(index)
+    @states.get_or_insert(other.states.key_at(index), StateTotals {}).add(totals)
+  }
+
   for move, count in other.moves { @moves.get_or_insert(move, 0) += count }
   @unknown += other.unknown
   @span += other.span
@@ -64,3 +75,5 @@ internal fn Summary.add_unknown(edit self, length: Elapsed) {
 }
 
 internal fn Summary.add_move(edit self, from: State, to: State) { @moves.increment((from, to)) }
+
+spec fn total_time(states: [StateTotals]) -> Int { states.sum(totals => totals.exact_time()) }

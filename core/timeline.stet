@@ -19,18 +19,22 @@ type Visit<State: Key + Copy + Owned> { state: State, since: Moment, start_was_s
 
 pub type Timeline<State: Key + Copy + Owned> {
   expires_after: Lifetime?,
+  pub readonly first_report: Moment,
   pub readonly latest_report: Moment,
   visit: Visit<State>,
 
   // All that happened before that visit.
   past: Summary<State>,
 }
+  claim @first_report <= @visit.since <= @latest_report
+  claim @past.span == Elapsed.from(@visit.since - @first_report)
 
 // Begins with an entity's first report. Nobody saw that visit start. If `expires_after` is none,
 // each report holds until the next, which suits a source that only reports changes.
 pub fn Timeline.new(state: State, at: Moment, expires_after: Lifetime?) -> Timeline<State> {
   Timeline {
     expires_after,
+    first_report: at,
     latest_report: at,
     visit: Visit { state, since: at, start_was_seen: false },
     past: Summary.new(),
@@ -40,6 +44,10 @@ pub fn Timeline.new(state: State, at: Moment, expires_after: Lifetime?) -> Timel
 // Records that the entity was in a state at a moment. Reports with the same time count in the order
 // that they're given.
 pub fn Timeline.report(edit self, state: State, at: Moment) fails OutOfOrder {
+  claim fails == (at < old @latest_report)
+  claim if fails { identical(self, old self) } else { @latest_report == at }
+  claim @first_report == old @first_report and @expires_after == old @expires_after
+
   @check_order(at)
 
   if @expiry_before(at) is some(expiry) {
@@ -58,6 +66,9 @@ pub fn Timeline.report(edit self, state: State, at: Moment) fails OutOfOrder {
 
 // Sums up the time from the first report to `at`. Later reports may still be dated before `at`.
 pub fn Timeline.summary(self, at: Moment) -> Summary<State> fails OutOfOrder {
+  claim fails == (at < @latest_report)
+  claim if succeeds { result.span == Elapsed.from(at - @first_report) }
+
   @check_order(at)
 
   var summary = @past

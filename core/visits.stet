@@ -52,3 +52,8 @@ fn Visits.add(edit self, other: Visits) {
   @time += other.time
   @longest = max(@longest, other.longest)
 }
+
+// The same as `time`, for claims, where it can't overflow.
+pub spec fn StateTotals.exact_time(self) -> Int {
+  i128(@complete.time) + i128(@partial.time) + i128(@ongoing.time)
+}
