@@ -4,7 +4,11 @@
 // year. So totals have this wider type.
 pub type Elapsed = distinct i128
 
-pub fn Elapsed.from(duration: Duration) -> Elapsed { Elapsed(duration.micros()) }
+pub fn Elapsed.from(duration: Duration) -> Elapsed {
+  claim i128(result) == duration.micros()
+
+  Elapsed(duration.micros())
+}
 
 // Returns none if it's too long for a Duration. One entity's times never are.
 pub fn Elapsed.duration(self) -> Duration? { Duration.checked_from_micros(try Int.of(self)) }

@@ -65,6 +65,9 @@ pub fn Summary.add(edit self, other: Summary<State>) {
 }
 
 internal fn Summary.add_visit(edit self, state: State, kind: VisitKind, length: Elapsed) {
+  claim @of(state).has_one_more(old @of(state), kind, length)
+  claim every other: State { other == state or @of(other) == (old self).of(other) }
+
   @states.get_or_insert(state, StateTotals {}).add_visit(kind, length)
   @span += length
 }
@@ -74,6 +77,8 @@ internal fn Summary.add_unknown(edit self, length: Elapsed) {
   @span += length
 }
 
-internal fn Summary.add_move(edit self, from: State, to: State) { @moves.increment((from, to)) }
+internal fn Summary.add_move(edit self, from: State, to: State) {
+  @moves.get_or_insert((from, to), 0) += 1
+}
 
 spec fn total_time(states: [StateTotals]) -> Int { states.sum(totals => totals.exact_time()) }

@@ -18,7 +18,7 @@ pub OutOfOrder is Shown {
 type Visit<State: Key + Copy + Owned> { state: State, since: Moment, start_was_seen: Bool }
 
 pub type Timeline<State: Key + Copy + Owned> {
-  expires_after: Lifetime?,
+  pub readonly expires_after: Lifetime?,
   pub readonly first_report: Moment,
   pub readonly latest_report: Moment,
   visit: Visit<State>,
@@ -32,6 +32,11 @@ pub type Timeline<State: Key + Copy + Owned> {
 // Begins with an entity's first report. Nobody saw that visit start. If `expires_after` is none,
 // each report holds until the next, which suits a source that only reports changes.
 pub fn Timeline.new(state: State, at: Moment, expires_after: Lifetime?) -> Timeline<State> {
+  claim result.first_report == at and result.latest_report == at
+  claim result.expires_after == expires_after
+  claim result.visit == Visit { state, since: at, start_was_seen: false }
+  claim result.past.states.is_empty() and result.past.moves.is_empty()
+
   Timeline {
     expires_after,
     first_report: at,
@@ -41,12 +46,42 @@ pub fn Timeline.new(state: State, at: Moment, expires_after: Lifetime?) -> Timel
   }
 }
 
+// The state in the latest report, even if that has expired.
+pub fn Timeline.latest_state(self) -> State { @visit.state }
+
 // Records that the entity was in a state at a moment. Reports with the same time count in the order
 // that they're given.
 pub fn Timeline.report(edit self, state: State, at: Moment) fails OutOfOrder {
   claim fails == (at < old @latest_report)
   claim if fails { identical(self, old self) } else { @latest_report == at }
   claim @first_report == old @first_report and @expires_after == old @expires_after
+
+  spec silence = (old self).silence_until(at)
+  spec is_move = silence == 0s and state != old @visit.state
+
+  claim if succeeds { @past.unknown == old @past.unknown + Elapsed.from(silence) }
+
+  claim if succeeds {
+    every move: (State, State) {
+      is_counted = is_move and move == (old @visit.state, state)
+      (@past.moves.get(move) else 0) == (old @past.moves.get(move) else 0) + Int(is_counted)
+    }
+  }
+
+  // A repeat that's in time continues the visit. Any other report ends it and starts another, and
+  // only a move lets that end and that start be seen.
+  claim if succeeds {
+    if silence == 0s and state == old @visit.state {
+      @visit == old @visit and identical(@past, old @past)
+    } else {
+      @visit == Visit { state, since: at, start_was_seen: is_move }
+        and (old self).has_counted_visit(
+          @past,
+          if is_move and old @visit.start_was_seen { :complete } else { :partial },
+          at,
+        )
+    }
+  }
 
   @check_order(at)
 
@@ -67,7 +102,16 @@ pub fn Timeline.report(edit self, state: State, at: Moment) fails OutOfOrder {
 // Sums up the time from the first report to `at`. Later reports may still be dated before `at`.
 pub fn Timeline.summary(self, at: Moment) -> Summary<State> fails OutOfOrder {
   claim fails == (at < @latest_report)
-  claim if succeeds { result.span == Elapsed.from(at - @first_report) }
+  claim if succeeds {
+    result.span == Elapsed.from(at - @first_report)
+      and result.unknown == @past.unknown + Elapsed.from(@silence_until(at))
+      and identical(result.moves, @past.moves)
+  }
+
+  // The latest visit's end wasn't seen, so it's never taken for a complete one.
+  claim if succeeds {
+    @has_counted_visit(result, if @silence_until(at) > 0s { :partial } else { :ongoing }, at)
+  }
 
   @check_order(at)
 
@@ -92,4 +136,25 @@ fn Timeline.expiry_before(self, at: Moment) -> Moment? {
 // Totals can't be taken apart again, so there's no going back before the latest report.
 fn Timeline.check_order(self, at: Moment) fails OutOfOrder {
   if at < @latest_report { fail OutOfOrder { at, latest_report: @latest_report } }
+}
+
+// The claims above are written in terms of these definitions.
+
+// How much of the time until `at` is beyond the latest report's lifetime.
+spec fn Timeline.silence_until(self, at: Moment) -> Duration {
+  if @expires_after is some(lifetime) { max(at - @latest_report - lifetime, 0s) } else { 0s }
+}
+
+// Whether a summary's states are those of the past, plus what was seen of the latest visit by `at`.
+spec fn Timeline.has_counted_visit(
+  self,
+  summary: Summary<State>,
+  kind: VisitKind,
+  at: Moment,
+) -> Bool {
+  length = Elapsed.from(at - @visit.since - @silence_until(at))
+  summary.of(@visit.state).has_one_more(@past.of(@visit.state), kind, length)
+    and every other: State {
+      other == @visit.state or summary.of(other) == @past.of(other)
+    }
 }

@@ -29,6 +29,9 @@ pub fn StateTotals.longest_stay(self) -> Elapsed {
 
 // The average length of the complete visits, rounded down to a microsecond, if there are any.
 pub fn StateTotals.mean_visit(self) -> Elapsed? {
+  claim (result is not none) == (@complete.count > 0)
+  claim if result is some(mean) { i128(mean) == i128(@complete.time) / @complete.count }
+
   if @complete.count > 0 { @complete.time / @complete.count } else { none }
 }
 
@@ -56,4 +59,23 @@ fn Visits.add(edit self, other: Visits) {
 // The same as `time`, for claims, where it can't overflow.
 pub spec fn StateTotals.exact_time(self) -> Int {
   i128(@complete.time) + i128(@partial.time) + i128(@ongoing.time)
+}
+
+// Whether these are the totals from before, with one more visit of this kind.
+internal spec fn StateTotals.has_one_more(
+  self,
+  before: StateTotals,
+  kind: VisitKind,
+  length: Elapsed,
+) -> Bool {
+  grew_if(kind == :complete, before.complete, @complete, length)
+    and grew_if(kind == :partial, before.partial, @partial, length)
+    and grew_if(kind == :ongoing, before.ongoing, @ongoing, length)
+}
+
+spec fn grew_if(is_added: Bool, before: Visits, after: Visits, length: Elapsed) -> Bool {
+  if not is_added { return after == before }
+  after.count == before.count + 1
+    and i128(after.time) == i128(before.time) + i128(length)
+    and after.longest == max(before.longest, length)
 }
