@@ -2,6 +2,7 @@
 // proofs, and users can't import it.
 
 import ./core/elapsed { Elapsed }
+import ./core/reliability { Reliability, Role }
 import ./core/summary { Summary }
 import ./core/timeline { Lifetime, Timeline }
 
@@ -68,6 +69,16 @@ pub fn change_after_silence(
   timeline.report(first.0, first.1)
   timeline.report(second.0, second.1)
   Effect { before, after: timeline.summary(now) }
+}
+
+// A function that takes another is only proved for those that it's given, so this gives it any
+// choice of roles that two lists can make.
+pub fn judge(summary: Summary<Int>, healthy: [Int], excused: [Int]) -> Reliability {
+  claim result.healthy + result.excused + result.down + result.unknown == summary.span
+
+  Reliability(summary, state => {
+    if healthy.has(state) { :healthy } else if excused.has(state) { :excused } else { :down }
+  })
 }
 
 spec fn is_within(age: Duration, lifetime: Lifetime?) -> Bool {

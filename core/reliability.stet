@@ -2,6 +2,7 @@
 
 import ./elapsed { Elapsed }
 import ./summary { Summary }
+import ./visits { StateTotals }
 
 pub type Role =
   | healthy
@@ -32,6 +33,14 @@ pub fn Reliability.new<State: Key + Copy + Owned>(
   summary: Summary<State>,
   role_of: pure fn(State) -> Role,
 ) -> Reliability {
+  claim result.unknown == summary.unknown
+  claim i128(result.healthy) == time_with_role(summary.states.entry_list(), role_of, :healthy)
+  claim i128(result.excused) == time_with_role(summary.states.entry_list(), role_of, :excused)
+  claim i128(result.down) == time_with_role(summary.states.entry_list(), role_of, :down)
+  claim result.failures == summary.moves.entry_list().sum(move => {
+    if role_of(move.key.0) == :healthy and role_of(move.key.1) == :down { move.value } else { 0 }
+  })
+
   var reliability = Reliability { unknown: summary.unknown }
   for state, totals in summary.states {
     match role_of(state) {
@@ -69,4 +78,12 @@ pub fn Reliability.availability(self) -> F64? {
 // healthy time that hasn't ended in a failure, since leaving out the long runs would bias it.
 pub fn Reliability.mean_time_between_failures(self) -> Elapsed? {
   if @failures > 0 { @healthy / @failures } else { none }
+}
+
+spec fn time_with_role<State: Key + Copy + Owned>(
+  states: [MapEntry<State, StateTotals>],
+  role_of: fn(State) -> Role,
+  role: Role,
+) -> Int {
+  states.sum(entry => if role_of(entry.key) == role { entry.value.exact_time() } else { 0 })
 }

@@ -9,6 +9,7 @@ pub type Tracker<Entity: Key + Copy + Owned, State: Key + Copy + Owned> {
   // Each entity that has reported.
   pub readonly timelines: Map<Entity, Timeline<State>>,
 }
+  claim every _, timeline in @timelines { timeline.expires_after == @expires_after }
 
 // If `expires_after` is none, each report holds until its entity's next one.
 pub fn Tracker.new(expires_after: Lifetime?) -> Tracker<Entity, State> {
@@ -18,6 +19,19 @@ pub fn Tracker.new(expires_after: Lifetime?) -> Tracker<Entity, State> {
 // Records that an entity was in a state at a moment. Each entity's reports have to be in order of
 // time, but one entity may be ahead of another.
 pub fn Tracker.report(edit self, entity: Entity, state: State, at: Moment) fails OutOfOrder {
+  claim fails == (old @timelines.get(entity) is some(before) and at < before.latest_report)
+  claim if fails { identical(self, old self) }
+  claim if succeeds {
+    @timelines.get(entity) is some(after)
+      and after.latest_report == at
+      and after.latest_state() == state
+      and after.first_report == (old @timelines.get(entity)?.first_report else at)
+  }
+
+  claim every other: Entity {
+    other == entity or identical(@timelines.get(other), (old self).timelines.get(other))
+  }
+
   if edit @timelines.get(entity) is some(timeline) {
     timeline.report(state, at)
   } else {
@@ -27,6 +41,16 @@ pub fn Tracker.report(edit self, entity: Entity, state: State, at: Moment) fails
 
 // Sums up one entity's time until `at`, or returns none if it has never reported.
 pub fn Tracker.summary(self, entity: Entity, at: Moment) -> Summary<State>? fails OutOfOrder {
+  claim if @timelines.get(entity) is some(timeline) {
+    if at < timeline.latest_report {
+      fails
+    } else {
+      succeeds and identical(result, some(timeline.summary(at)))
+    }
+  } else {
+    succeeds and result is none
+  }
+
   (try @timelines.get(entity)).summary(at)
 }
 
