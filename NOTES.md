@@ -17,3 +17,11 @@
 4. Nothing is made up about a silence: it's in no state, and no move is counted across it.
 5. Excused and unknown time count neither for availability nor against it.
 6. A report changes only its own entity, and one that's refused changes nothing.
+
+## Other rules
+- A summary closes nothing. A report may still be dated before it, and so fill in time that it
+  showed as unknown.
+- Averages are rounded down to a microsecond.
+- Next states with the same count are listed in the order that the summary first met them.
+- An entity that's removed leaves the total, along with all its history. If it reports again, it
+  starts afresh.

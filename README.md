@@ -1,4 +1,109 @@
 # timeinstate
 
-A Stet package that folds timed reports of states into time per state, visit lengths and counts of
-moves, and keeps unfinished visits and unobserved time separate.
+A Stet package that says how long things spend in each state, and what usually comes next. Feed it
+timed reports, and it keeps totals, visit counts, longest stays and a table of moves. Unfinished
+visits and unobserved time are kept separate, so they don't distort the figures.
+
+Add it to your project with `stet add PATH_TO_THIS_FOLDER ops/timeinstate`.
+
+```stet
+import ops/timeinstate { Reliability, Role, Tracker }
+
+type Machine = running | broken | service
+
+table role_of(state: Machine) -> Role {
+  :running => :healthy
+  :service => :excused
+  :broken  => :down
+}
+
+fn main() {
+  start = Moment.from_seconds(1_800_000_000)
+  var tracker = Tracker<Text, Machine>.new(expires_after: 1h)
+  tracker.report("press", :running, start)
+  tracker.report("press", :broken, start + 30m)
+  tracker.report("press", :running, start + 40m)  // Nothing more is heard.
+
+  summary = tracker.total(start + 2h)
+  Console.print("running: {summary.of(:running).time()}")  // 1h 30m
+  Console.print("unknown: {summary.unknown}")  // 20m
+  if summary.of(:broken).mean_visit() is some(mean) { Console.print("repair: {mean}") }  // 10m
+
+  reliability = Reliability(summary, role_of)
+  if reliability.availability() is some(share) { Console.print("available: {share}") }  // 0.9
+}
+```
+
+demo/main.stet is a longer example.
+
+## Calls
+
+Entities and states can be of any type that can be kept as a Map's key, such as a variant, a number,
+a Text or a record of those. Floats can't. The package reads no clock, and keeps no reports, so its
+memory only grows with the entities, and the different states and moves that each has had.
+
+| Call | What it does |
+|-|-|
+| `Tracker.new(expires_after)` | Sets how long a report is believed. With `none`, it holds until the next. |
+| `tracker.report(entity, state, at)` | Records a report. |
+| `tracker.summary(entity, at)` | Sums up one entity until `at`, or is none if it never reported. |
+| `tracker.total(at)` | Pools all the entities. `at` can't be before `tracker.latest_report()`. |
+| `tracker.timelines`, `tracker.remove(entity)` | Lists the entities, and forgets one. |
+| `Timeline.new(state, at, expires_after)` | Follows one entity, with its own `report` and `summary`. Use it if lifetimes differ. |
+| `summary.span`, `summary.unknown` | The time since the first report, and the part that no report covers. |
+| `summary.of(state)`, `summary.states` | A state's `time()`, `visit_count()`, `longest_stay()` and `mean_visit()`. |
+| `summary.moves`, `summary.move_count(from, to)` | The table of moves. |
+| `summary.next_states(from)` | What followed a state, commonest first, with counts and shares. |
+| `Summary.new()`, `summary.add(other)` | Pools a group of your choice. |
+| `Reliability(summary, role_of)` | Gives `availability()`, `mean_time_between_failures()` and what they come from. |
+
+Times come back as an `Elapsed`, which is exact to the microsecond, even for a fleet whose total is
+too long for a Duration. It prints as `1h 30m`, and has `float_hours()`, `float_seconds()` and
+`duration()`. Compare one with `Elapsed.from(2h)`. A figure with nothing to go on is none, not zero.
+
+## How it counts
+
+- **Expiry.** A report holds until the next one, or to the very end of its lifetime, so reports that
+  are exactly `expires_after` apart leave no gap. From then until the next report, time is unknown.
+- **Order.** A report or a summary that's dated before its entity's latest report fails with
+  `OutOfOrder`, so sort a log first. Reports with the same time count in the order given, and can
+  make a visit of no length.
+- **Visits.** Each is in one of a state's three groups, which have a `count`, a `time` and a
+  `longest`. Only the first goes into `mean_visit()`, while the other figures cover all three.
+  - `complete`: it began and ended with a move.
+  - `partial`: it's over, but it began with the first report or after a silence, or it expired.
+  - `ongoing`: it's still going on at the moment of the summary.
+- **Moves.** A move is a change of state that's reported before the previous report has expired.
+- **Availability** is healthy time, divided by healthy time plus down time.
+- **The mean time between failures** is healthy time, divided by the moves from healthy to down.
+  Other ways of coming to be down are counted separately, in `down_after_excused` and `found_down`.
+  If those are large, as for a machine that goes silent when it breaks, the mean is too hopeful.
+
+## What's proved
+
+- In every summary, time in all states plus unknown time equals the span exactly. An entity's span
+  runs from its first report to the moment of the summary.
+- A repeated state starts no visit unless the previous report had expired. Any other report starts
+  exactly one.
+- An entity's visit is complete only if it began and ended with a move, and the average is of the
+  complete visits alone.
+- Time beyond a report's lifetime is unknown, and a later report doesn't fill it in. Each move is
+  counted once, and none is counted across a silence.
+- A report is refused exactly when it's older than its entity's latest, and then nothing changes.
+  One that's accepted leaves the other entities alone.
+- Each state's time goes to the role that you gave it, and the failures are the moves from healthy
+  to down.
+
+The proofs are checked for states of Int, and the last for roles that are given by lists of states.
+They're about calls that return: a count beyond 2^63 or a total beyond 2^127 microseconds panics.
+
+These are only tested, by examples, a minute-by-minute model, and a run of 20 million reports from
+100,000 entities:
+
+- that a Tracker gets the same visits and moves as a Timeline, for which those rules are proved
+- `total` and `remove`, and a pooled summary's figures for each state and move
+- `longest_stay`, `next_states`, `down_after_excused` and `found_down`
+- the divisions that give availability and the mean time between failures
+- printing and converting an `Elapsed`
+
+That a lifetime is above zero is checked at run time.

@@ -48,8 +48,8 @@ pub fn effect_of_report(edit timeline: Timeline<Int>, state: Int, at: Moment) ->
   Effect { before, after: timeline.summary(at) }
 }
 
-// A silence hides the end of one visit and the start of the next. So however
-// soon the state changes after one, no average moves.
+// A silence hides the end of one visit and the start of the next. So however soon the state changes
+// after one, no average moves.
 pub fn change_after_silence(
   edit timeline: Timeline<Int>,
   first: (Int, Moment),

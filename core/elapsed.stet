@@ -19,10 +19,10 @@ pub fn Elapsed.float_hours(self) -> F64 { @float_seconds() / 3600.0 }
 // Prints as "26h 5m 1.5s", without the parts that are zero.
 pub Elapsed is Shown {
   fn text(self) -> Text {
-    micros = i128(self).abs()
-    hours = micros / 1h.micros()
-    minutes = micros % 1h.micros() / 1m.micros()
-    rest = Int(micros % 1m.micros()) * 1us
+    micros = i128(self)
+    hours = (micros / 1h.micros()).abs()
+    minutes = (micros % 1h.micros() / 1m.micros()).abs()
+    rest = Int(micros % 1m.micros()).abs() * 1us
 
     var parts = List<Text>()
     if hours > 0 { parts.push("{hours}h") }

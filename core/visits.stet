@@ -18,7 +18,11 @@ pub data StateTotals {
 }
 
 // All the time that was seen in the state, in visits of every kind.
-pub fn StateTotals.time(self) -> Elapsed { @complete.time + @partial.time + @ongoing.time }
+pub fn StateTotals.time(self) -> Elapsed {
+  claim i128(result) == @exact_time()
+
+  @complete.time + @partial.time + @ongoing.time
+}
 
 pub fn StateTotals.visit_count(self) -> Int { @complete.count + @partial.count + @ongoing.count }
 
