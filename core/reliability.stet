@@ -77,6 +77,14 @@ pub fn Reliability.availability(self) -> F64? {
 // The healthy time for each failure, rounded down to a microsecond, if there were any. It includes
 // healthy time that hasn't ended in a failure, since leaving out the long runs would bias it.
 pub fn Reliability.mean_time_between_failures(self) -> Elapsed? {
+  claim (result is not none) == (@failures > 0)
+  claim if result is some(mean) { i128(mean) == i128(@healthy) / @failures }
+
+  // It never promises more healthy time than there was, and is short by less than a microsecond.
+  claim if result is some(mean) and @healthy >= 0 {
+    i128(mean) * @failures <= i128(@healthy) < (i128(mean) + 1) * @failures
+  }
+
   if @failures > 0 { @healthy / @failures } else { none }
 }
 

@@ -2,7 +2,7 @@
 // each minute, and reads the visits off the runs of equal states.
 
 import timeinstate { Elapsed, Lifetime, OutOfOrder, Reliability, Role, Summary, Tracker, Visits }
-import ./helpers { Machine, minute, minutes, role_of }
+import ./helpers { Machine, minute, minutes }
 
 data Report { entity: Bool, state: Machine, at: Int }
 
@@ -41,14 +41,18 @@ fn model_of(reports: [Report], lifetime: Int?, now: Int) -> List<Run> {
 
 fn Run.is_complete(self) -> Bool { @before is not none and @after is not none }
 fn time_of(runs: [Run]) -> Elapsed { minutes(runs.sum(run => run.length)) }
-fn role(state: Machine?) -> Role? { role_of(try state) }
+
+// A role for each state. They're generated, so that several states may be down, or none.
+type Roles = [Role; 4]
+
+fn role(state: Machine?, roles: Roles) -> Role? { roles[Int(try state)] }
 
 fn visits_of(runs: [Run]) -> Visits {
   longest = runs.map(run => run.length).max() else 0
   Visits { count: runs.size, time: time_of(runs), longest: minutes(longest) }
 }
 
-fn expect_same(summary: Summary<Machine>, runs: [Run]) {
+fn expect_same(summary: Summary<Machine>, runs: [Run], roles: Roles) {
   expect summary.span == time_of(runs)
   expect summary.unknown == time_of(runs.filter(run => run.state is none))
   for state in Machine.all {
@@ -77,16 +81,25 @@ fn expect_same(summary: Summary<Machine>, runs: [Run]) {
     }
   }
 
-  down = runs.filter(run => role(run.state) == :down)
-  expect Reliability(summary, role_of) == Reliability {
-    healthy: time_of(runs.filter(run => role(run.state) == :healthy)),
-    excused: time_of(runs.filter(run => role(run.state) == :excused)),
+  expect_same_reliability(Reliability(summary, state => roles[Int(state)]), runs, roles)
+}
+
+fn expect_same_reliability(reliability: Reliability, runs: [Run], roles: Roles) {
+  healthy = runs.filter(run => role(run.state, roles) == :healthy)
+  down = runs.filter(run => role(run.state, roles) == :down)
+  failures = down.count(run => role(run.before, roles) == :healthy)
+  expect reliability == Reliability {
+    healthy: time_of(healthy),
+    excused: time_of(runs.filter(run => role(run.state, roles) == :excused)),
     down: time_of(down),
-    unknown: summary.unknown,
-    failures: down.count(run => role(run.before) == :healthy),
-    down_after_excused: down.count(run => role(run.before) == :excused),
+    unknown: time_of(runs.filter(run => run.state is none)),
+    failures,
+    down_after_excused: down.count(run => role(run.before, roles) == :excused),
     found_down: down.count(run => run.before is none),
   }
+
+  expect reliability.mean_time_between_failures()
+    == if failures == 0 { none } else { some(time_of(healthy) / failures) }
 }
 
 // The numbers are small, so that ties and reports right at an expiry are common.
@@ -95,7 +108,7 @@ type Wait = Int where 0 <= it <= 5
 type Limit = Int where 1 <= it <= 4
 data Step { entity: Bool, state: Machine, delay: Delay, wait: Wait }
 
-test "every summary agrees with the model" (steps: List<Step>, lifetime: Limit?) {
+test "every summary agrees with the model" (steps: List<Step>, lifetime: Limit?, roles: Roles) {
   var tracker = Tracker<Bool, Machine>.new(lifetime.map(limit => Lifetime(limit * 1m)))
   var accepted = List<Report>(), clock = 0
   for step in steps {
@@ -113,10 +126,10 @@ test "every summary agrees with the model" (steps: List<Step>, lifetime: Limit?)
       runs = model_of(accepted.filter(report => report.entity == entity), lifetime, now)
       summary = tracker.summary(entity, minute(now))
       expect (summary is none) == runs.is_empty()
-      if summary is some(found) { expect_same(found, runs) }
+      if summary is some(found) { expect_same(found, runs, roles) }
       all_runs.append(runs)
     }
 
-    expect_same(tracker.total(minute(now)), all_runs)
+    expect_same(tracker.total(minute(now)), all_runs, roles)
   }
 }

@@ -1,4 +1,4 @@
-import timeinstate { Reliability }
+import timeinstate { Elapsed, Reliability }
 import ./helpers { minute, minutes, role_of, timeline_of }
 
 test "excused and unknown time count neither way" {
@@ -39,6 +39,18 @@ test "an outage that's interrupted by excused time or a silence is one failure" 
   reliability = Reliability(timeline.summary(minute(100)), role_of)
   expect reliability.failures == 1
   expect reliability.down_after_excused == 1 and reliability.found_down == 1
+  expect reliability.mean_time_between_failures() == minutes(5)
+}
+
+test "a failure counts even if it took no time to mend" {
+  timeline = timeline_of([(0, :running), (5, :broken), (5, :running)])
+  reliability = Reliability(timeline.summary(minute(9)), role_of)
+  expect reliability.down == 0 and reliability.mean_time_between_failures() == minutes(9)
+}
+
+test "the mean time between failures is rounded down to a microsecond" {
+  reliability = Reliability { healthy: Elapsed.from(each(9us, 10us, 11us)), down: 1, failures: 3 }
+  expect reliability.mean_time_between_failures() == Elapsed.from(3us)
 }
 
 test "a machine that was only seen broken is never available, but has no known failure" {
