@@ -2,7 +2,7 @@
 // proofs, and users can't import it.
 
 import ./core/elapsed { Elapsed }
-import ./core/reliability { Reliability, Role }
+import ./core/reliability { Reliability, Role, time_with_role }
 import ./core/summary { Summary }
 import ./core/timeline { Lifetime, Timeline }
 
@@ -76,9 +76,65 @@ pub fn change_after_silence(
 pub fn judge(summary: Summary<Int>, healthy: [Int], excused: [Int]) -> Reliability {
   claim result.healthy + result.excused + result.down + result.unknown == summary.span
 
-  Reliability(summary, state => {
-    if healthy.has(state) { :healthy } else if excused.has(state) { :excused } else { :down }
-  })
+  Reliability(summary, state => role_in(state, healthy, excused))
+}
+
+// Two summaries that only differ in their excused and unknown time have the same availability.
+pub proof fn excused_and_unknown_time_are_ignored(
+  a: Summary<Int>,
+  b: Summary<Int>,
+  healthy: [Int],
+  excused: [Int],
+) {
+  require every state: Int {
+    role_in(state, healthy, excused) == :excused
+      or a.of(state).exact_time() == b.of(state).exact_time()
+  }
+
+  claim identical(
+    judge(a, healthy, excused).availability(),
+    judge(b, healthy, excused).availability(),
+  )
+
+  same_time_with_role(a, b, healthy, excused, :healthy)
+  same_time_with_role(a, b, healthy, excused, :down)
+}
+
+fn role_in(state: Int, healthy: [Int], excused: [Int]) -> Role {
+  if healthy.has(state) { :healthy } else if excused.has(state) { :excused } else { :down }
+}
+
+// The summaries may list their states in different orders. So this makes a table with a row for
+// each of one's and a column for each of the other's, and adds it up both ways.
+proof fn same_time_with_role(
+  a: Summary<Int>,
+  b: Summary<Int>,
+  healthy: [Int],
+  excused: [Int],
+  role: Role,
+) {
+  require every state: Int {
+    role_in(state, healthy, excused) != role or a.of(state).exact_time() == b.of(state).exact_time()
+  }
+
+  claim time_with_role(a.states.entry_list(), state => role_in(state, healthy, excused), role)
+    == time_with_role(b.states.entry_list(), state => role_in(state, healthy, excused), role)
+
+  sum_by_rows_or_columns(
+    a.states.entry_list(),
+    b.states.entry_list(),
+    (row, column) => if row.key == column.key and role_in(row.key, healthy, excused) == role {
+      row.value.exact_time()
+    } else {
+      0
+    },
+    row => if role_in(row.key, healthy, excused) == role { row.value.exact_time() } else { 0 },
+    column => if role_in(column.key, healthy, excused) == role {
+      column.value.exact_time()
+    } else {
+      0
+    },
+  )
 }
 
 spec fn is_within(age: Duration, lifetime: Lifetime?) -> Bool {

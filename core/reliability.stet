@@ -70,6 +70,9 @@ pub fn Reliability.new<State: Key + Copy + Owned>(
 
 // The healthy part of the time that was healthy or down, from 0 to 1, if there was any.
 pub fn Reliability.availability(self) -> F64? {
+  claim (result is not none) == (i128(@healthy) + i128(@down) > 0)
+  claim if result is some(share) { identical(share, F64(@healthy) / F64(@healthy + @down)) }
+
   counted = @healthy + @down
   if counted > 0 { F64(@healthy) / F64(counted) } else { none }
 }
@@ -88,7 +91,7 @@ pub fn Reliability.mean_time_between_failures(self) -> Elapsed? {
   if @failures > 0 { @healthy / @failures } else { none }
 }
 
-spec fn time_with_role<State: Key + Copy + Owned>(
+pub spec fn time_with_role<State: Key + Copy + Owned>(
   states: [MapEntry<State, StateTotals>],
   role_of: fn(State) -> Role,
   role: Role,

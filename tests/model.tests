@@ -98,6 +98,10 @@ fn expect_same_reliability(reliability: Reliability, runs: [Run], roles: Roles) 
     found_down: down.count(run => run.before is none),
   }
 
+  up = healthy.sum(run => run.length)
+  counted = up + down.sum(run => run.length)
+  expect reliability.availability()
+    == if counted == 0 { none } else { some(F64(up) / F64(counted)) }
   expect reliability.mean_time_between_failures()
     == if failures == 0 { none } else { some(time_of(healthy) / failures) }
 }

@@ -20,6 +20,26 @@ test "excused and unknown time count neither way" {
   expect reliability.mean_time_between_failures() == minutes(60)
 }
 
+// The times go far beyond what a float holds exactly.
+test "availability is from 0 to 1, and only down time takes from it" (
+  healthy: u64,
+  excused: u64,
+  down: u64,
+  unknown: u64,
+) {
+  scale = each(1, 1_000_000_007)
+  reliability = Reliability {
+    healthy: Elapsed(healthy) * scale + 1,
+    excused: Elapsed(excused),
+    down: Elapsed(down) * scale + 1,
+    unknown: Elapsed(unknown),
+  }
+
+  expect reliability.availability() is some(share) and 0.0 < share <= 1.0
+  expect Reliability { ..reliability, down: 0 }.availability() == 1.0
+  expect Reliability { ..reliability, healthy: 0 }.availability() == 0.0
+}
+
 test "one summary can be judged with different roles" {
   summary = timeline_of([(0, :running), (10, :idle), (20, :broken)]).summary(minute(40))
   strict = Reliability(summary, state => if state == :running { :healthy } else { :down })
