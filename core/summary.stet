@@ -21,6 +21,11 @@ pub type Summary<State: Key + Copy + Owned> {
   // No time is lost, and none is counted twice.
   claim total_time(@states.values()) + i128(@unknown) == i128(@span)
 
+  // Nothing is negative, so the sum can't balance by one mistake making up for another.
+  claim @unknown >= 0
+  claim every _, totals in @states { totals.is_possible() }
+  claim every _, count in @moves { count > 0 }
+
 // One of the states that followed another. `share` is its part of those moves, from 0 to 1.
 pub data NextState<State: Key + Copy + Owned> { state: State, count: Int, share: F64 }
 
@@ -65,6 +70,8 @@ pub fn Summary.add(edit self, other: Summary<State>) {
 }
 
 internal fn Summary.add_visit(edit self, state: State, kind: VisitKind, length: Elapsed) {
+  proved require length >= 0
+
   claim @of(state).has_one_more(old @of(state), kind, length)
   claim every other: State { other == state or @of(other) == (old self).of(other) }
 
@@ -73,6 +80,8 @@ internal fn Summary.add_visit(edit self, state: State, kind: VisitKind, length: 
 }
 
 internal fn Summary.add_unknown(edit self, length: Elapsed) {
+  proved require length >= 0
+
   @unknown += length
   @span += length
 }

@@ -65,6 +65,13 @@ pub spec fn StateTotals.exact_time(self) -> Int {
   i128(@complete.time) + i128(@partial.time) + i128(@ongoing.time)
 }
 
+// Whether nothing is negative, and each longest visit fits in the time of its kind.
+internal spec fn StateTotals.is_possible(self) -> Bool {
+  @complete.is_possible() and @partial.is_possible() and @ongoing.is_possible()
+}
+
+spec fn Visits.is_possible(self) -> Bool { @count >= 0 and 0 <= @longest <= @time }
+
 // Whether these are the totals from before, with one more visit of this kind.
 internal spec fn StateTotals.has_one_more(
   self,
