@@ -55,16 +55,36 @@ pub fn Summary.next_states(self, from: State) -> List<NextState<State>> {
 // all of its time so far.
 pub fn Summary.add(edit self, other: Summary<State>) {
   claim @span == old @span + other.span and @unknown == old @unknown + other.unknown
+  claim every state: State { @of(state).is_pool_of((old self).of(state), other.of(state)) }
+  claim every from: State {
+    every to: State {
+      @move_count(from, to) == (old self).move_count(from, to) + other.move_count(from, to)
+    }
+  }
 
   for index in 0..other.states.size {
     invariant total_time(@states.values())
       == total_time(old @states.values()) + total_time(other.states.values()[..index])
+    invariant every state: State {
+      is_done = other.states.position(state) is some(position) and position < index
+      now = @states.get(state) else StateTotals {}
+      before = (old self).of(state)
+      if is_done { now.is_pool_of(before, other.of(state)) } else { now == before }
+    }
 
     totals = other.states.value_at(index)
     @states.get_or_insert(other.states.key_at(index), StateTotals {}).add(totals)
   }
 
-  for move, count in other.moves { @moves.get_or_insert(move, 0) += count }
+  for move, count in other.moves {
+    invariant every pair: (State, State) {
+      added = if _rest.has(pair) { 0 } else { other.moves.get(pair) else 0 }
+      (@moves.get(pair) else 0) == (old @moves.get(pair) else 0) + added
+    }
+
+    @moves.get_or_insert(move, 0) += count
+  }
+
   @unknown += other.unknown
   @span += other.span
 }

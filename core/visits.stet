@@ -90,3 +90,16 @@ spec fn grew_if(is_added: Bool, before: Visits, after: Visits, length: Elapsed) 
     and i128(after.time) == i128(before.time) + i128(length)
     and after.longest == max(before.longest, length)
 }
+
+// Whether these totals have the visits of both `a` and `b`, with each kind kept apart.
+internal spec fn StateTotals.is_pool_of(self, a: StateTotals, b: StateTotals) -> Bool {
+  @complete.is_pool_of(a.complete, b.complete)
+    and @partial.is_pool_of(a.partial, b.partial)
+    and @ongoing.is_pool_of(a.ongoing, b.ongoing)
+}
+
+spec fn Visits.is_pool_of(self, a: Visits, b: Visits) -> Bool {
+  @count == a.count + b.count
+    and i128(@time) == i128(a.time) + i128(b.time)
+    and @longest == max(a.longest, b.longest)
+}
