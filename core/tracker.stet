@@ -2,6 +2,7 @@
 
 import ./summary { Summary }
 import ./timeline { Lifetime, OutOfOrder, Timeline }
+import ./visits { VisitKind }
 
 pub type Tracker<Entity: Key + Copy + Owned, State: Key + Copy + Owned> {
   expires_after: Lifetime?,
@@ -56,22 +57,92 @@ pub fn Tracker.summary(self, entity: Entity, at: Moment) -> Summary<State>? fail
 
 // Pools the summaries of all the entities.
 pub fn Tracker.total(self, at: Moment) -> Summary<State> fails OutOfOrder {
+  claim fails == any _, timeline in @timelines { at < timeline.latest_report }
+  claim if fails OutOfOrder(refusal) {
+    refusal.at == at and refusal.latest_report == @latest_report()
+  }
+
+  claim if succeeds { is_total_of(result, @timelines.values(), at) }
+
   // The failure has the latest report of all, so that a caller can ask again for that moment.
   if @latest_report() is some(latest_report) and at < latest_report {
     fail OutOfOrder { at, latest_report }
   }
 
   var total = Summary<State>.new()
-  for _, timeline in @timelines { total.add(timeline.summary(at)) }
+  for index in 0..@timelines.size {
+    invariant is_total_of(total, @timelines.values()[..index], at)
+
+    total.add(@timelines.value_at(index).summary(at))
+  }
+
   total
 }
 
 // The time of the latest report from any entity, which is the earliest that `total` accepts.
 pub fn Tracker.latest_report(self) -> Moment? {
+  claim (result is none) == @timelines.is_empty()
+  claim if result is some(latest) {
+    every _, timeline in @timelines { timeline.latest_report <= latest }
+  }
+
+  claim if result is some(latest) {
+    any _, timeline in @timelines { timeline.latest_report == latest }
+  }
+
   @timelines.map((_, timeline) => timeline.latest_report).max()
 }
 
 // Forgets an entity, such as a machine that was retired, and returns its timeline.
 pub fn Tracker.remove(edit self, entity: Entity) -> Timeline<State>? {
   @timelines.swap_remove(entity)
+}
+
+// The claims above are written in terms of these definitions.
+
+// Whether each figure in `total` pools that figure from all the timelines' own summaries.
+spec fn is_total_of<State: Key + Copy + Owned>(
+  total: Summary<State>,
+  timelines: [Timeline<State>],
+  at: Moment,
+) -> Bool {
+  has_times = i128(total.span) == sum_over(timelines, at, own => i128(own.span))
+    and i128(total.unknown) == sum_over(timelines, at, own => i128(own.unknown))
+
+  has_moves = every from: State {
+    every to: State {
+      total.move_count(from, to) == sum_over(timelines, at, own => own.move_count(from, to))
+    }
+  }
+
+  has_visits = every state: State {
+    every kind: VisitKind {
+      visits = total.of(state).of_kind(kind)
+      visits.count == sum_over(timelines, at, own => own.of(state).of_kind(kind).count)
+        and i128(visits.time)
+          == sum_over(timelines, at, own => i128(own.of(state).of_kind(kind).time))
+        and i128(visits.longest)
+          == max_over(timelines, at, own => i128(own.of(state).of_kind(kind).longest))
+    }
+  }
+
+  has_times and has_moves and has_visits
+}
+
+spec fn sum_over<State: Key + Copy + Owned>(
+  timelines: [Timeline<State>],
+  at: Moment,
+  figure: fn(Summary<State>) -> Int,
+) -> Int {
+  timelines.sum(timeline => if timeline.summary(at) returns own { figure(own) } else { 0 })
+}
+
+spec fn max_over<State: Key + Copy + Owned>(
+  timelines: [Timeline<State>],
+  at: Moment,
+  figure: fn(Summary<State>) -> Int,
+) -> Int {
+  last = timelines.last() else return 0
+  others = max_over(timelines[..timelines.size - 1], at, figure)
+  if last.summary(at) returns own { max(others, figure(own)) } else { others }
 }

@@ -65,6 +65,14 @@ pub spec fn StateTotals.exact_time(self) -> Int {
   i128(@complete.time) + i128(@partial.time) + i128(@ongoing.time)
 }
 
+internal spec fn StateTotals.of_kind(self, kind: VisitKind) -> Visits {
+  match kind {
+    :complete => @complete
+    :partial => @partial
+    :ongoing => @ongoing
+  }
+}
+
 // Whether nothing is negative, and each longest visit fits in the time of its kind.
 internal spec fn StateTotals.is_possible(self) -> Bool {
   @complete.is_possible() and @partial.is_possible() and @ongoing.is_possible()
