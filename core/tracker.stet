@@ -14,6 +14,8 @@ pub type Tracker<Entity: Key + Copy + Owned, State: Key + Copy + Owned> {
 
 // If `expires_after` is none, each report holds until its entity's next one.
 pub fn Tracker.new(expires_after: Lifetime?) -> Tracker<Entity, State> {
+  claim result.expires_after == expires_after and result.timelines.is_empty()
+
   Tracker { expires_after, timelines: Map() }
 }
 
@@ -29,6 +31,19 @@ pub fn Tracker.report(edit self, entity: Entity, state: State, at: Moment) fails
       and after.first_report == (old @timelines.get(entity)?.first_report else at)
   }
 
+  // The entity gets the visits and moves that a Timeline of its own would.
+  claim if succeeds {
+    identical(
+      @timelines[entity],
+      if (old self).timelines.get(entity) is some(before) {
+        with_report(before, state, at)
+      } else {
+        Timeline.new(state, at, @expires_after)
+      },
+    )
+  }
+
+  claim @expires_after == old @expires_after
   claim every other: Entity {
     other == entity or identical(@timelines.get(other), (old self).timelines.get(other))
   }
@@ -99,6 +114,17 @@ pub fn Tracker.remove(edit self, entity: Entity) -> Timeline<State>? {
 }
 
 // The claims above are written in terms of these definitions.
+
+// A claim can't make a call that edits its argument, so this reports to a copy.
+fn with_report<State: Key + Copy + Owned>(
+  timeline: Timeline<State>,
+  state: State,
+  at: Moment,
+) -> Timeline<State> {
+  var after = copy timeline
+  after.report(state, at)
+  after
+}
 
 // Whether each figure in `total` pools that figure from all the timelines' own summaries.
 spec fn is_total_of<State: Key + Copy + Owned>(
