@@ -192,6 +192,24 @@ pub fn effect_of_visit(
   Effect { before, after }
 }
 
+// An entity that's removed and reports again is just as it would be in a new tracker.
+pub fn starts_afresh(
+  edit tracker: Tracker<Int, Int>,
+  entity: Int,
+  state: Int,
+  at: Moment,
+) -> ProofOnly<Bool> {
+  require tracker.timelines.has(entity)
+
+  claim succeeds and result
+
+  var fresh = Tracker<Int, Int>.new(tracker.timelines[entity].expires_after)
+  fresh.report(entity, state, at)
+  _ = tracker.remove(entity)
+  tracker.report(entity, state, at)
+  proof_only(identical(tracker.timelines.get(entity), fresh.timelines.get(entity)))
+}
+
 // A total that's refused can always be had for the moment that the refusal names.
 pub fn earliest_total(tracker: Tracker<Int, Int>, at: Moment) -> Summary<Int> {
   claim succeeds

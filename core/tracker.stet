@@ -110,6 +110,13 @@ pub fn Tracker.latest_report(self) -> Moment? {
 
 // Forgets an entity, such as a machine that was retired, and returns its timeline.
 pub fn Tracker.remove(edit self, entity: Entity) -> Timeline<State>? {
+  claim identical(result, (old self).timelines.get(entity))
+  claim not @timelines.has(entity)
+  claim @expires_after == old @expires_after
+  claim every other: Entity {
+    other == entity or identical(@timelines.get(other), (old self).timelines.get(other))
+  }
+
   @timelines.swap_remove(entity)
 }
 

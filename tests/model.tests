@@ -4,7 +4,10 @@
 import timeinstate { Elapsed, Lifetime, OutOfOrder, Reliability, Role, Summary, Tracker, Visits }
 import ./helpers { Machine, minute, minutes }
 
-data Report { entity: Bool, state: Machine, at: Int }
+// With three, a removal can come from the middle.
+type Entity = press | lathe | drill
+
+data Report { entity: Entity, state: Machine, at: Int }
 
 // A state of none is unknown.
 data Stretch { state: Machine?, length: Int }
@@ -63,6 +66,7 @@ fn expect_same(summary: Summary<Machine>, runs: [Run], roles: Roles) {
     expect totals.complete == visits_of(complete)
     expect totals.ongoing == visits_of(visits.filter(run => run.is_last))
     expect totals.partial == visits_of(visits.filter(run => not (run.is_last or run.is_complete())))
+    expect totals.time() == time_of(visits) and totals.visit_count() == visits.size
     expect totals.longest_stay() == visits_of(visits).longest
     expect totals.mean_visit()
       == if complete.is_empty() { none } else { some(time_of(complete) / complete.size) }
@@ -110,30 +114,79 @@ fn expect_same_reliability(reliability: Reliability, runs: [Run], roles: Roles) 
 type Delay = Int where -1 <= it <= 5
 type Wait = Int where 0 <= it <= 5
 type Limit = Int where 1 <= it <= 4
-data Step { entity: Bool, state: Machine, delay: Delay, wait: Wait }
+data Step { entity: Entity, state: Machine, delay: Delay, wait: Wait }
 
-test "every summary agrees with the model" (steps: List<Step>, lifetime: Limit?, roles: Roles) {
-  var tracker = Tracker<Bool, Machine>.new(lifetime.map(limit => Lifetime(limit * 1m)))
-  var accepted = List<Report>(), clock = 0
-  for step in steps {
+// The entity is removed after the step with this index. Keeping these apart from the steps leaves
+// room for long histories.
+type StepIndex = Int where 0 <= it <= 15
+data Removal { entity: Entity, after_step: StepIndex }
+
+fn expect_same_tracker(
+  tracker: Tracker<Entity, Machine>,
+  kept: [Report],
+  lifetime: Int?,
+  now: Int,
+  roles: Roles,
+) {
+  var all_runs = List<Run>()
+  for entity in Entity.all {
+    own = kept.filter(report => report.entity == entity)
+    if refusal_of(own, now) is some(refusal) {
+      expect tracker.summary(entity, minute(now)) fails refusal
+      continue
+    }
+
+    runs = model_of(own, lifetime, now)
+    summary = tracker.summary(entity, minute(now))
+    expect (summary is none) == runs.is_empty()
+    if summary is some(found) { expect_same(found, runs, roles) }
+    all_runs.append(runs)
+  }
+
+  expect tracker.latest_report() == latest_of(kept).map(at => minute(at))
+  if refusal_of(kept, now) is some(refusal) {
+    expect tracker.total(minute(now)) fails refusal
+  } else {
+    expect_same(tracker.total(minute(now)), all_runs, roles)
+  }
+}
+
+fn latest_of(reports: [Report]) -> Int? { reports.map(report => report.at).max() }
+
+fn refusal_of(reports: [Report], at: Int) -> OutOfOrder? {
+  latest = try latest_of(reports)
+  if at < latest { OutOfOrder { at: minute(at), latest_report: minute(latest) } } else { none }
+}
+
+test "every summary agrees with the model" (
+  steps: List<Step>,
+  removals: List<Removal>,
+  lifetime: Limit?,
+  roles: Roles,
+) {
+  var tracker = Tracker<Entity, Machine>.new(lifetime.map(limit => Lifetime(limit * 1m)))
+  var kept = List<Report>(), clock = 0
+  for index, step in steps {
     clock += step.delay
-    if accepted.any(report => report.entity == step.entity and report.at > clock) {
-      expect tracker.report(step.entity, step.state, minute(clock)) fails OutOfOrder { .. }
+    if refusal_of(kept.filter(report => report.entity == step.entity), clock) is some(refusal) {
+      expect tracker.report(step.entity, step.state, minute(clock)) fails refusal
     } else {
       tracker.report(step.entity, step.state, minute(clock))
-      accepted.push(Report { entity: step.entity, state: step.state, at: clock })
+      kept.push(Report { entity: step.entity, state: step.state, at: clock })
     }
 
-    now = (accepted.map(report => report.at).max() else clock) + step.wait
-    var all_runs = List<Run>()
-    for entity in [false, true] {
-      runs = model_of(accepted.filter(report => report.entity == entity), lifetime, now)
-      summary = tracker.summary(entity, minute(now))
-      expect (summary is none) == runs.is_empty()
-      if summary is some(found) { expect_same(found, runs, roles) }
-      all_runs.append(runs)
-    }
+    // The clock may have gone back, so a summary for it is sometimes too early.
+    now = (latest_of(kept) else clock) + step.wait
+    for at in [clock, now] { expect_same_tracker(tracker, kept, lifetime, at, roles) }
 
-    expect_same(tracker.total(minute(now)), all_runs, roles)
+    for removal in removals.filter(removal => removal.after_step == index) {
+      runs = model_of(kept.filter(report => report.entity == removal.entity), lifetime, now)
+      removed = tracker.remove(removal.entity)
+      expect (removed is none) == runs.is_empty()
+      if removed is some(timeline) { expect_same(timeline.summary(minute(now)), runs, roles) }
+
+      kept.retain(report => report.entity != removal.entity)
+      expect_same_tracker(tracker, kept, lifetime, now, roles)
+    }
   }
 }

@@ -52,6 +52,22 @@ test "a report from the far future blocks only its own entity, until that's remo
   expect tracker.total(minute(31)).span == minutes(22)
 }
 
+test "a removed entity takes its history with it, and starts afresh if it reports again" {
+  var tracker = workshop()
+  press = try tracker.remove("press")
+  expect press.summary(minute(30)).of(:broken).complete == one_visit(6)
+
+  total = tracker.total(minute(30))
+  expect total.span == minutes(30) and total.of(:broken).complete == one_visit(2)
+  expect total.move_count(:running, :broken) == 1 and tracker.latest_report() == minute(3)
+
+  // Its old report wouldn't have expired yet, so this would have been a move.
+  tracker.report("press", :idle, minute(28))
+  fresh = try tracker.summary("press", minute(60))
+  expect fresh.moves.is_empty() and fresh.states.keys() == [:idle]
+  expect fresh.of(:idle) == StateTotals { partial: one_visit(20) } and fresh.unknown == minutes(12)
+}
+
 test "a year of a large fleet adds up to more than a Duration holds" {
   year = 365 * 24h
   var tracker = Tracker<Int, Machine>.new(expires_after: none)
