@@ -1,6 +1,11 @@
 import timeinstate { Elapsed, Lifetime, StateTotals, Timeline, Visits }
 import ./helpers { minute, minutes, one_visit, timeline_of }
 
+test "a lifetime has to be above zero" {
+  expect Lifetime.of(each(0s, -1us)) is none
+  expect Lifetime.of(1us) is not none
+}
+
 test "the time from an expiry to the next report is unknown" {
   timeline = timeline_of([(0, :running), (4, :running), (30, :idle)], expires_after: 10m)
   summary = timeline.summary(minute(32))
