@@ -81,29 +81,52 @@ too long for a Duration. It prints as `1h 30m`, and has `float_hours()`, `float_
 
 ## What's proved
 
-- In every summary, time in all states plus unknown time equals the span exactly. An entity's span
-  runs from its first report to the moment of the summary.
+For each entity, whether you follow it with a Timeline or a Tracker:
+
+- Time in all states plus unknown time equals the span exactly, and no time or count in a summary is
+  negative. The span runs from the entity's first report to the moment of the summary.
 - A repeated state starts no visit unless the previous report had expired. Any other report starts
   exactly one.
-- An entity's visit is complete only if it began and ended with a move, and the average is of the
+- A visit is complete if it began and ended with a move, and not otherwise. The average is of the
   complete visits alone.
 - Time beyond a report's lifetime is unknown, and a later report doesn't fill it in. Each move is
   counted once, and none is counted across a silence.
 - A report is refused exactly when it's older than its entity's latest, and then nothing changes.
-  One that's accepted leaves the other entities alone.
+
+For several entities:
+
+- Reporting or removing one leaves the others alone. `remove` returns its timeline, and if it reports
+  again, it starts afresh.
+- `add` and `total` add up the spans, the unknown time and each move. They pool each state's
+  complete, partial and ongoing visits separately, and keep the longest of each. A pool's times add
+  up to its span too.
+- `total` covers each entity in the tracker once. It's refused exactly when one of them has a later
+  report, and the refusal names the latest, for which a total can be had.
+
+For reliability:
+
 - Each state's time goes to the role that you gave it, and the failures are the moves from healthy
   to down.
+- Availability is healthy time divided, as floats, by healthy plus down time, and is none exactly
+  when there was neither. Two summaries that only differ in excused and unknown time have the same
+  availability.
+- The mean time between failures is healthy time divided by the failures alone, rounded down to a
+  microsecond, and is none exactly when there were no failures.
 
-The proofs are checked for states of Int, and the last for roles that are given by lists of states.
-They're about calls that return: a count beyond 2^63 or a total beyond 2^127 microseconds panics.
+### Where the proofs stop
 
-These are only tested, by examples, a minute-by-minute model, and a run of 20 million reports from
-100,000 entities:
+They're checked for entities and states of Int, and for roles that are given by lists of states. The
+same code runs for other types. They're about calls that return: a count beyond 2^63 or a total
+beyond 2^127 microseconds panics. Those on visits and moves say what each report does, and it's a
+test that compares whole histories with a minute-by-minute model. That draws reports, removals,
+lifetimes and roles. Another test runs 20 million reports from 100,000 entities.
 
-- that a Tracker gets the same visits and moves as a Timeline, for which those rules are proved
-- `total` and `remove`, and a pooled summary's figures for each state and move
+These are only tested:
+
 - `longest_stay`, `next_states`, `down_after_excused` and `found_down`
-- the divisions that give availability and the mean time between failures
+- that rounding keeps availability from 0 to 1, and gives exactly 1 if there was no down time
+- which states `summary.states` lists, and in what order
+- the times that an `OutOfOrder` names, when it's one entity's report or summary that's refused
 - printing and converting an `Elapsed`
 
 That a lifetime is above zero is checked at run time.
