@@ -58,6 +58,7 @@ fn visits_of(runs: [Run]) -> Visits {
 fn expect_same(summary: Summary<Machine>, runs: [Run], roles: Roles) {
   expect summary.span == time_of(runs)
   expect summary.unknown == time_of(runs.filter(run => run.state is none))
+  expect summary.states.keys() == Set.of(runs.filter_map(run => run.state)).keys()
   for state in Machine.all {
     visits = runs.filter(run => run.state == state)
     complete = visits.filter(run => run.is_complete())
@@ -77,8 +78,10 @@ fn expect_same(summary: Summary<Machine>, runs: [Run], roles: Roles) {
 
     next_states = summary.next_states(state)
     exits = visits.filter_map(run => run.after)
-    expect next_states.size == Set.of(exits).size
-    expect next_states.map(next => -next.count).is_sorted()
+
+    // A Set keeps the order that it met its items in, and the sort is stable.
+    expect next_states.map(next => next.state)
+      == Set.of(exits).keys().sorted_by(to => -exits.count(exit => exit == to))
     for next in next_states {
       expect next.count == exits.count(to => to == next.state)
       expect next.share == F64(next.count) / F64(exits.size)
@@ -128,7 +131,6 @@ fn expect_same_tracker(
   now: Int,
   roles: Roles,
 ) {
-  var all_runs = List<Run>()
   for entity in Entity.all {
     own = kept.filter(report => report.entity == entity)
     if refusal_of(own, now) is some(refusal) {
@@ -140,14 +142,19 @@ fn expect_same_tracker(
     summary = tracker.summary(entity, minute(now))
     expect (summary is none) == runs.is_empty()
     if summary is some(found) { expect_same(found, runs, roles) }
-    all_runs.append(runs)
   }
 
+  expect Set.of(tracker.timelines.keys()) == Set.of(kept.map(report => report.entity))
   expect tracker.latest_report() == latest_of(kept).map(at => minute(at))
   if refusal_of(kept, now) is some(refusal) {
     expect tracker.total(minute(now)) fails refusal
   } else {
-    expect_same(tracker.total(minute(now)), all_runs, roles)
+    // A total meets the entities in the order that the tracker lists them.
+    runs = tracker.timelines.keys().flat_map(entity => {
+      model_of(kept.filter(report => report.entity == entity), lifetime, now)
+    })
+
+    expect_same(tracker.total(minute(now)), runs, roles)
   }
 }
 
