@@ -1,6 +1,6 @@
 // Work that grows much faster than its input takes these tests past a test's limit.
 
-import timeinstate { Timeline }
+import timeinstate { Reliability, Summary, Timeline, Tracker }
 import ./helpers { minute }
 
 test "what comes next can be read for each of 100,000 jobs" {
@@ -12,4 +12,46 @@ test "what comes next can be read for each of 100,000 jobs" {
   for job in 0..jobs {
     expect summary.next_states(job).map(next => next.state) == [job + 1]
   }
+}
+
+// The ways in which the input can be large.
+type Shape = long_history | chain_of_states | hub_of_states | many_entities | states_of_their_own
+
+// The entity and the state of the report with this index.
+fn Shape.report(self, index: Int) -> (Int, Int) {
+  match self {
+    :long_history => (0, index % 3)
+    :chain_of_states => (0, index)
+    :hub_of_states => (0, if index % 2 == 0 { 0 } else { index })
+    :many_entities => (index / 2, index % 2)
+    :states_of_their_own => (index / 2, index)
+  }
+}
+
+test "every figure can be read, whichever way the input is large" {
+  reports = 200_000
+  shape = each(Shape.all)
+  var tracker = Tracker<Int, Int>.new(expires_after: none)
+  for index in 0..reports {
+    (entity, state) = shape.report(index)
+    tracker.report(entity, state, minute(index))
+  }
+
+  // Each report starts a visit, and is a move unless it's its entity's first.
+  now = try tracker.latest_report()
+  total = tracker.total(now)
+  moves = reports - tracker.timelines.size
+  states = total.states.keys()
+  expect states.sum(state => total.of(state).visit_count()) == reports
+  expect states.sum(state => total.next_states(state).sum(next => next.count)) == moves
+  expect total.moves.keys().sum(((from, to)) => total.move_count(from, to)) == moves
+  expect Reliability(total, _ => :down).found_down == tracker.timelines.size
+
+  var pool = Summary<Int>.new()
+  for entity in tracker.timelines.keys() {
+    pool.add(try tracker.summary(entity, now))
+    expect tracker.remove(entity) is not none
+  }
+
+  expect pool == total
 }
