@@ -169,6 +169,9 @@ pub fn effect_of_visit(
 
   before = tracker.summary(entity, start.1) else panic("the entity has just reported")
   tracker.report(entity, next.0, next.1)
+  spec ended = tracker.timelines[entity]
+  prove ended.latest_state() == next.0 and ended.latest_report == next.1
+
   after = tracker.summary(entity, now) else panic("the entity has just reported")
 
   // The search is too long unless it takes these cases one at a time.
@@ -185,8 +188,9 @@ pub fn effect_of_visit(
     after.of(start.0).complete == before.of(start.0).complete
   }
 
+  prove next.0 == start.0 or after.of(next.0).complete == before.of(next.0).complete
   prove every other: Int {
-    other == start.0 or after.of(other).complete == before.of(other).complete
+    other == start.0 or other == next.0 or after.of(other) == before.of(other)
   }
 
   Effect { before, after }

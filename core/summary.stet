@@ -17,6 +17,9 @@ pub type Summary<State: Key + Copy + Owned> {
   // How often each move was seen, by `(from, to)`. A change across a silence isn't a move, since
   // anything may have come between.
   pub readonly moves: Map<(State, State), Int>,
+
+  // The states that followed each one, so that `next_states` needn't look through every move.
+  exits: Map<State, Set<State>>,
 }
   // No time is lost, and none is counted twice.
   claim total_time(@states.values()) + i128(@unknown) == i128(@span)
@@ -26,12 +29,22 @@ pub type Summary<State: Key + Copy + Owned> {
   claim every _, totals in @states { totals.is_possible() }
   claim every _, count in @moves { count > 0 }
 
+  // The exits list each move, and nothing else.
+  claim every from: State {
+    every to: State {
+      (@exits.get(from) is some(next) and next.has(to)) == @moves.has((from, to))
+    }
+  }
+
+// The exits follow from the moves, so they never make two summaries differ.
+Summary is Equal
+
 // One of the states that followed another. `share` is its part of those moves, from 0 to 1.
 pub data NextState<State: Key + Copy + Owned> { state: State, count: Int, share: F64 }
 
 // A summary of no entities, to add others to.
 pub fn Summary.new() -> Summary<State> {
-  Summary { span: 0, unknown: 0, states: Map(), moves: Map() }
+  Summary { span: 0, unknown: 0, states: Map(), moves: Map(), exits: Map() }
 }
 
 // The totals are all zero for a state that was never reported.
@@ -41,10 +54,11 @@ pub fn Summary.move_count(self, from: State, to: State) -> Int { @moves.get((fro
 
 // What came after a state, commonest first. Ties are in the order that they were first seen.
 pub fn Summary.next_states(self, from: State) -> List<NextState<State>> {
-  exits = @moves.filter((move, _) => move.0 == from)
-  total = exits.values().sum()
-  var next = exits.map((move, count) => {
-    NextState { state: move.1, count, share: F64(count) / F64(total) }
+  exits = @exits.get(from) else return []
+  total = exits.map(to => @move_count(from, to)).sum()
+  var next = exits.map(to => {
+    count = @move_count(from, to)
+    NextState { state: to, count, share: F64(count) / F64(total) }
   })
 
   next.sort_with((a, b) => a.count > b.count)
@@ -76,17 +90,17 @@ pub fn Summary.add(edit self, other: Summary<State>) {
     @states.get_or_insert(other.states.key_at(index), StateTotals {}).add(totals)
   }
 
-  for move, count in other.moves {
+  @unknown += other.unknown
+  @span += other.span
+
+  for (from, to), count in other.moves {
     invariant every pair: (State, State) {
       added = if _rest.has(pair) { 0 } else { other.moves.get(pair) else 0 }
       (@moves.get(pair) else 0) == (old @moves.get(pair) else 0) + added
     }
 
-    @moves.get_or_insert(move, 0) += count
+    @add_moves(from, to, count)
   }
-
-  @unknown += other.unknown
-  @span += other.span
 }
 
 internal fn Summary.add_visit(edit self, state: State, kind: VisitKind, length: Elapsed) {
@@ -106,8 +120,18 @@ internal fn Summary.add_unknown(edit self, length: Elapsed) {
   @span += length
 }
 
-internal fn Summary.add_move(edit self, from: State, to: State) {
-  @moves.get_or_insert((from, to), 0) += 1
+internal fn Summary.add_moves(edit self, from: State, to: State, count: Int) {
+  proved require count > 0
+
+  claim identical(@states, old @states) and @unknown == old @unknown and @span == old @span
+  claim every move: (State, State) {
+    added = if move == (from, to) { count } else { 0 }
+    (@moves.get(move) else 0) == (old @moves.get(move) else 0) + added
+  }
+
+  edit seen = @moves.get_or_insert((from, to), 0)
+  if seen == 0 { @exits.get_or_insert(from, Set()).add(to) }
+  seen += count
 }
 
 spec fn total_time(states: [StateTotals]) -> Int { states.sum(totals => totals.exact_time()) }

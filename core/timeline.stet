@@ -92,7 +92,7 @@ pub fn Timeline.report(edit self, state: State, at: Moment) fails OutOfOrder {
   } else if state != @visit.state {
     kind: VisitKind = if @visit.start_was_seen { :complete } else { :partial }
     @past.add_visit(@visit.state, kind, Elapsed.from(at - @visit.since))
-    @past.add_move(@visit.state, state)
+    @past.add_moves(@visit.state, state, 1)
     @visit = Visit { state, since: at, start_was_seen: true }
   }
 

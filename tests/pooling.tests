@@ -40,3 +40,8 @@ test "a pool lists its states, and next states that tie, in the order that it me
   expect pooled.states.keys() == [:running, :broken, :service, :idle]
   expect pooled.next_states(:running).map(next => next.state) == [:broken, :service, :idle]
 }
+
+test "pools are equal if they have the same figures, whatever order they were added in" {
+  expect pool([press(), lathe()]) == pool([lathe(), press()])
+  expect pool([press(), lathe()]) != pool([press(), press()])
+}
