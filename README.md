@@ -88,10 +88,11 @@ For each entity, whether you follow it with a Timeline or a Tracker:
 - A repeated state starts no visit unless the previous report had expired. Any other report starts
   exactly one.
 - A visit is complete if it began and ended with a move, and not otherwise. The average is of the
-  complete visits alone.
+  complete visits alone, and the longest stay is of all three kinds.
 - Time beyond a report's lifetime is unknown, and a later report doesn't fill it in. Each move is
   counted once, and none is counted across a silence.
-- A report is refused exactly when it's older than its entity's latest, and then nothing changes.
+- A report or a summary is refused exactly when it's older than its entity's latest report. Then
+  nothing changes, and the refusal names both times.
 
 For several entities:
 
@@ -106,7 +107,8 @@ For several entities:
 For reliability:
 
 - Each state's time goes to the role that you gave it, and the failures are the moves from healthy
-  to down.
+  to down. `down_after_excused` is the moves from excused to down, and `found_down` is the visits to
+  states that are down, less the moves into them.
 - Availability is healthy time divided, as floats, by healthy plus down time, and is none exactly
   when there was neither. Two summaries that only differ in excused and unknown time have the same
   availability.
@@ -123,10 +125,9 @@ lifetimes and roles. Another test runs 20 million reports from 100,000 entities.
 
 These are only tested:
 
-- `longest_stay`, `next_states`, `down_after_excused` and `found_down`
+- `next_states`
 - that rounding keeps availability from 0 to 1, and gives exactly 1 if there was no down time
 - which states `summary.states` lists, and in what order
-- the times that an `OutOfOrder` names, when it's one entity's report or summary that's refused
 - printing and converting an `Elapsed`
 
 That a lifetime is above zero is checked at run time.

@@ -41,6 +41,22 @@ pub fn Reliability.new<State: Key + Copy + Owned>(
     if role_of(move.key.0) == :healthy and role_of(move.key.1) == :down { move.value } else { 0 }
   })
 
+  claim result.down_after_excused == summary.moves.entry_list().sum(move => {
+    if role_of(move.key.0) == :excused and role_of(move.key.1) == :down { move.value } else { 0 }
+  })
+
+  // Each visit to a state that's down either began with a move, or was found down.
+  spec down_visits = summary.states.entry_list().sum(entry => {
+    totals = entry.value
+    visits = totals.complete.count + totals.partial.count + totals.ongoing.count
+    if role_of(entry.key) == :down { visits } else { 0 }
+  })
+
+  claim down_visits
+    == result.found_down + summary.moves.entry_list().sum(move => {
+      if role_of(move.key.1) == :down { move.value } else { 0 }
+    })
+
   var reliability = Reliability { unknown: summary.unknown }
   for state, totals in summary.states {
     match role_of(state) {

@@ -53,6 +53,7 @@ pub fn Timeline.latest_state(self) -> State { @visit.state }
 // that they're given.
 pub fn Timeline.report(edit self, state: State, at: Moment) fails OutOfOrder {
   claim fails == (at < old @latest_report)
+  claim if fails OutOfOrder(refusal) { refusal == OutOfOrder { at, latest_report: @latest_report } }
   claim if fails { identical(self, old self) } else { @latest_report == at }
   claim @first_report == old @first_report and @expires_after == old @expires_after
 
@@ -102,6 +103,7 @@ pub fn Timeline.report(edit self, state: State, at: Moment) fails OutOfOrder {
 // Sums up the time from the first report to `at`. Later reports may still be dated before `at`.
 pub fn Timeline.summary(self, at: Moment) -> Summary<State> fails OutOfOrder {
   claim fails == (at < @latest_report)
+  claim if fails OutOfOrder(refusal) { refusal == OutOfOrder { at, latest_report: @latest_report } }
   claim if succeeds {
     result.span == Elapsed.from(at - @first_report)
       and result.unknown == @past.unknown + Elapsed.from(@silence_until(at))

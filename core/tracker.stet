@@ -24,6 +24,10 @@ pub fn Tracker.new(expires_after: Lifetime?) -> Tracker<Entity, State> {
 pub fn Tracker.report(edit self, entity: Entity, state: State, at: Moment) fails OutOfOrder {
   claim fails == (old @timelines.get(entity) is some(before) and at < before.latest_report)
   claim if fails { identical(self, old self) }
+  claim if fails OutOfOrder(refusal) {
+    refusal.at == at and refusal.latest_report == @timelines.get(entity)?.latest_report
+  }
+
   claim if succeeds {
     @timelines.get(entity) is some(after)
       and after.latest_report == at
@@ -65,6 +69,10 @@ pub fn Tracker.summary(self, entity: Entity, at: Moment) -> Summary<State>? fail
     }
   } else {
     succeeds and result is none
+  }
+
+  claim if fails OutOfOrder(refusal) {
+    refusal.at == at and refusal.latest_report == @timelines.get(entity)?.latest_report
   }
 
   (try @timelines.get(entity)).summary(at)

@@ -28,6 +28,9 @@ pub fn StateTotals.visit_count(self) -> Int { @complete.count + @partial.count +
 
 // The longest unbroken time that was seen in the state, in a visit of any kind.
 pub fn StateTotals.longest_stay(self) -> Elapsed {
+  claim every kind: VisitKind { @of_kind(kind).longest <= result }
+  claim result == @complete.longest or result == @partial.longest or result == @ongoing.longest
+
   max(@complete.longest, max(@partial.longest, @ongoing.longest))
 }
 
