@@ -54,6 +54,22 @@ pub fn Summary.move_count(self, from: State, to: State) -> Int { @moves.get((fro
 
 // What came after a state, commonest first. Ties are in the order that they were first seen.
 pub fn Summary.next_states(self, from: State) -> List<NextState<State>> {
+  // It lists the states that followed and no others, each once, with its own count.
+  claim every to: State {
+    result.any(next => next.state == to) == @moves.has((from, to))
+  }
+
+  claim every next in result { next.count == @move_count(from, next.state) }
+  claim every i in 0..result.size {
+    every j in i + 1..result.size {
+      result[i].state != result[j].state and result[i].count >= result[j].count
+    }
+  }
+
+  claim every next in result {
+    identical(next.share, F64(next.count) / F64(result.sum(each => each.count)))
+  }
+
   exits = @exits.get(from) else return []
   total = exits.map(to => @move_count(from, to)).sum()
   var next = exits.map(to => {
@@ -61,7 +77,17 @@ pub fn Summary.next_states(self, from: State) -> List<NextState<State>> {
     NextState { state: to, count, share: F64(count) / F64(total) }
   })
 
+  prove next.map(each => each.count) == exits.map(to => @move_count(from, to))
+  prove next.sum(each => each.count) == total
+  prove every each in next { identical(each.share, F64(each.count) / F64(total)) }
+  prove every i in 0..next.size { next[i].state == exits.keys()[i] }
+  prove every to: State { next.any(each => each.state == to) == exits.has(to) }
+  spec unsorted = next
   next.sort_with((a, b) => a.count > b.count)
+  prove every each in unsorted { next.any(other => other.state == each.state) }
+  prove every to: State { next.any(each => each.state == to) == exits.has(to) }
+  prove next.sum(each => each.count) == total
+  prove every each in next { identical(each.share, F64(each.count) / F64(total)) }
   next
 }
 
