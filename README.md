@@ -104,8 +104,11 @@ For several entities:
 - `total` covers each entity in the tracker once. It's refused exactly when one of them has a later
   report, and the refusal names the latest, for which a total can be had.
 
-For any summary, `next_states` lists each state that followed, once, and no others. They come
-commonest first, each with its count, and that count divided by their total as its share.
+For any summary:
+
+- `states` lists exactly the states that have had a visit.
+- `next_states` lists each state that followed, once, and no others. They come commonest first, each
+  with its count, and that count divided by their total as its share.
 
 For reliability:
 
@@ -129,7 +132,7 @@ lifetimes and roles. Another test runs 20 million reports from 100,000 entities.
 These are only tested:
 
 - that rounding keeps availability from 0 to 1, and gives exactly 1 if there was no down time
-- which states `summary.states` lists and in what order, and the order of next states that tie
+- the order of `summary.states`, and of next states that tie
 - printing and converting an `Elapsed`
 
 That a lifetime is above zero is checked at run time.

@@ -29,6 +29,9 @@ pub type Summary<State: Key + Copy + Owned> {
   claim every _, totals in @states { totals.is_possible() }
   claim every _, count in @moves { count > 0 }
 
+  // A state is only listed if it was visited.
+  claim every _, totals in @states { totals.has_visits() }
+
   // The exits list each move, and nothing else.
   claim every from: State {
     every to: State {

@@ -81,6 +81,10 @@ internal spec fn StateTotals.is_possible(self) -> Bool {
   @complete.is_possible() and @partial.is_possible() and @ongoing.is_possible()
 }
 
+internal spec fn StateTotals.has_visits(self) -> Bool {
+  @complete.count + @partial.count + @ongoing.count > 0
+}
+
 spec fn Visits.is_possible(self) -> Bool { @count >= 0 and 0 <= @longest <= @time }
 
 // Whether these are the totals from before, with one more visit of this kind.
