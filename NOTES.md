@@ -4,11 +4,23 @@
 - **What is a failure?** SPEC.md doesn't say. Here it's a seen move from a healthy state straight
   to one that is down. So `broken, off shift, broken` isn't a second failure, but neither is
   `running, maintenance, broken` a first one, and nor is being found broken after a silence. Those
-  are counted beside the failures, and stay out of the mean time between failures.
+  are counted beside the failures, and stay out of the mean time between failures. So a machine that
+  runs 8 hours a day, and is broken after each of ten nights off, has no failures and no mean. The
+  alternative is to look through excused time, which gives ten failures and 8 hours. That needs the
+  roles while reports are fed in, so one summary could no longer be judged in several ways.
 - **Should a late report be worked in?** Here a report that's older than its entity's latest is
-  refused, since only totals are kept. So one dated far in the future blocks its entity until then.
+  refused, since only totals are kept. So one dated far in the future blocks its entity's reports
+  and summaries until then, and **the whole tracker's total** too. The only way out is to remove the
+  entity, which loses its history. The alternatives are to keep recent reports so that one can be
+  withdrawn, or to pass the present time with each report and refuse one that's beyond it.
 - **Does a longest stay have to be seen whole?** SPEC.md only keeps such visits out of averages.
   Here the longest stay includes them, so that an outage that is still going on isn't hidden.
+- **Does "any type" include floats?** Here a state has to be able to be a Map's key, which leaves
+  out floats, Maps, Sets and records that hold them. Allowing them would mean searching the states
+  one by one for each report.
+- **Should a tracker outlive its program?** Here it can't be saved, so after a restart the user has
+  to feed in all the reports again. The alternative is a saved format, which later versions would
+  have to keep reading.
 
 ## Rules that must always hold
 1. For each entity, time in all states plus unknown time equals the observed span exactly.
@@ -22,6 +34,8 @@
 - A summary closes nothing. A report may still be dated before it, and so fill in time that it
   showed as unknown.
 - Averages are rounded down to a microsecond.
-- Next states with the same count are listed in the order that the summary first met them.
+- Next states with the same count are listed in the order that the summary first met them. A total
+  meets the entities in the order of `tracker.timelines`, where the last takes the place of one
+  that's removed. So a removal can reorder the others' states and ties.
 - An entity that's removed leaves the total, along with all its history. If it reports again, it
   starts afresh.

@@ -68,6 +68,8 @@ too long for a Duration. It prints as `1h 30m`, and has `float_hours()`, `float_
 - **Order.** A report or a summary that's dated before its entity's latest report fails with
   `OutOfOrder`, so sort a log first. Reports with the same time count in the order given, and can
   make a visit of no length.
+- **Wrong clocks.** A report can't be taken back, so check `at` against your own clock first. One
+  from the future blocks its entity, and the tracker's total, until then or until you remove it.
 - **Visits.** Each is in one of a state's three groups, which have a `count`, a `time` and a
   `longest`. Only the first goes into `mean_visit()`, while the other figures cover all three.
   - `complete`: it began and ended with a move.
@@ -96,8 +98,8 @@ For each entity, whether you follow it with a Timeline or a Tracker:
 
 For several entities:
 
-- Reporting or removing one leaves the others alone. `remove` returns its timeline, and if it reports
-  again, it starts afresh.
+- Reporting or removing one leaves the others' timelines alone. `remove` returns its timeline, and
+  if it reports again, it starts afresh.
 - `add` and `total` add up the spans, the unknown time and each move. They pool each state's
   complete, partial and ongoing visits separately, and keep the longest of each. A pool's times add
   up to its span too.
@@ -134,5 +136,6 @@ These are only tested:
 - that rounding keeps availability from 0 to 1, and gives exactly 1 if there was no down time
 - the order of `summary.states`, and of next states that tie
 - printing and converting an `Elapsed`
+- that reading every figure isn't quadratic in the states, the entities or the reports
 
 That a lifetime is above zero is checked at run time.

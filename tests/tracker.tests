@@ -39,12 +39,16 @@ test "a total that's too early names the moment that would do" {
   expect total.span == minutes(16 + 26)
 }
 
-test "a report from the far future blocks only its own entity, until that's removed" {
+test "a report from the far future blocks its entity and the total, until that's removed" {
   var tracker = workshop()
   tracker.report("lathe", :idle, minute(50_000_000))
   expect tracker.report("lathe", :running, minute(30)) fails OutOfOrder { .. }
   expect tracker.total(minute(30)) fails OutOfOrder { .. }
   tracker.report("press", :idle, minute(30))
+
+  // The lathe's earlier history can't be read alone, and the earliest total is 95 years too long.
+  expect tracker.summary("lathe", minute(30)) fails OutOfOrder { .. }
+  expect tracker.total(minute(50_000_000)).span == minutes(2 * 50_000_000 - 10)
 
   expect tracker.remove("lathe")?.latest_report == minute(50_000_000)
   expect tracker.remove("lathe") is none
@@ -66,6 +70,18 @@ test "a removed entity takes its history with it, and starts afresh if it report
   fresh = try tracker.summary("press", minute(60))
   expect fresh.moves.is_empty() and fresh.states.keys() == [:idle]
   expect fresh.of(:idle) == StateTotals { partial: one_visit(20) } and fresh.unknown == minutes(12)
+}
+
+test "the last entity takes the place of one that's removed, which can reorder a tie" {
+  var tracker = Tracker<Text, Machine>.new(expires_after: none)
+  for entity in ["press", "lathe", "drill"] { tracker.report(entity, :running, minute(0)) }
+  tracker.report("lathe", :idle, minute(1))
+  tracker.report("drill", :broken, minute(2))
+  expect tracker.total(minute(2)).next_states(:running).map(next => next.state) == [:idle, :broken]
+
+  _ = tracker.remove("press")
+  expect tracker.timelines.keys() == ["drill", "lathe"]
+  expect tracker.total(minute(2)).next_states(:running).map(next => next.state) == [:broken, :idle]
 }
 
 test "a year of a large fleet adds up to more than a Duration holds" {
