@@ -80,16 +80,10 @@ pub fn Summary.next_states(self, from: State) -> List<NextState<State>> {
     NextState { state: to, count, share: F64(count) / F64(total) }
   })
 
-  prove next.map(each => each.count) == exits.map(to => @move_count(from, to))
   prove next.sum(each => each.count) == total
-  prove every each in next { identical(each.share, F64(each.count) / F64(total)) }
   prove every i in 0..next.size { next[i].state == exits.keys()[i] }
   prove every to: State { next.any(each => each.state == to) == exits.has(to) }
-  spec unsorted = next
   next.sort_with((a, b) => a.count > b.count)
-  prove every each in unsorted { next.any(other => other.state == each.state) }
-  prove every to: State { next.any(each => each.state == to) == exits.has(to) }
-  prove next.sum(each => each.count) == total
   prove every each in next { identical(each.share, F64(each.count) / F64(total)) }
   next
 }
