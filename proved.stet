@@ -171,10 +171,15 @@ pub fn effect_of_visit(
   tracker.report(entity, next.0, next.1)
   spec ended = tracker.timelines[entity]
   prove ended.latest_state() == next.0 and ended.latest_report == next.1
+  prove ended.expires_after == started.expires_after
 
   after = tracker.summary(entity, now) else panic("the entity has just reported")
 
   // The search is too long unless it takes these cases one at a time.
+  prove if known != start.0 and not is_seen_whole {
+    after.of(start.0).complete == before.of(start.0).complete
+  }
+
   prove if known != start.0 and is_seen_whole {
     after.of(start.0).complete.count == before.of(start.0).complete.count + 1
   }
@@ -182,10 +187,6 @@ pub fn effect_of_visit(
   prove if known != start.0 and is_seen_whole {
     i128(after.of(start.0).complete.time)
       == i128(before.of(start.0).complete.time) + length.micros()
-  }
-
-  prove if known != start.0 and not is_seen_whole {
-    after.of(start.0).complete == before.of(start.0).complete
   }
 
   prove next.0 == start.0 or after.of(next.0).complete == before.of(next.0).complete

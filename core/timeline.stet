@@ -84,6 +84,13 @@ pub fn Timeline.report(edit self, state: State, at: Moment) fails OutOfOrder {
     }
   }
 
+  // No average changes unless both the visit's start and its end were seen.
+  claim if not (is_move and old @visit.start_was_seen) {
+    every other: State {
+      @past.of(other).complete == (old self).past.of(other).complete
+    }
+  }
+
   @check_order(at)
 
   if @expiry_before(at) is some(expiry) {
@@ -113,6 +120,11 @@ pub fn Timeline.summary(self, at: Moment) -> Summary<State> fails OutOfOrder {
   // The latest visit's end wasn't seen, so it's never taken for a complete one.
   claim if succeeds {
     @has_counted_visit(result, if @silence_until(at) > 0s { :partial } else { :ongoing }, at)
+  }
+
+  // However long you wait, no average changes without a report.
+  claim if succeeds {
+    every state: State { result.of(state).complete == @past.of(state).complete }
   }
 
   @check_order(at)
