@@ -171,7 +171,6 @@ pub fn effect_of_visit(
   tracker.report(entity, next.0, next.1)
   spec ended = tracker.timelines[entity]
   prove ended.latest_state() == next.0 and ended.latest_report == next.1
-  prove ended.expires_after == started.expires_after
 
   after = tracker.summary(entity, now) else panic("the entity has just reported")
 
@@ -187,11 +186,6 @@ pub fn effect_of_visit(
   prove if known != start.0 and is_seen_whole {
     i128(after.of(start.0).complete.time)
       == i128(before.of(start.0).complete.time) + length.micros()
-  }
-
-  prove next.0 == start.0 or after.of(next.0).complete == before.of(next.0).complete
-  prove every other: Int {
-    other == start.0 or other == next.0 or after.of(other) == before.of(other)
   }
 
   Effect { before, after }

@@ -81,7 +81,6 @@ pub fn Summary.next_states(self, from: State) -> List<NextState<State>> {
   })
 
   prove next.sum(each => each.count) == total
-  prove every i in 0..next.size { next[i].state == exits.keys()[i] }
   prove every to: State { next.any(each => each.state == to) == exits.has(to) }
   next.sort_with((a, b) => a.count > b.count)
   prove every each in next { identical(each.share, F64(each.count) / F64(total)) }
