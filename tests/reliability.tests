@@ -62,21 +62,6 @@ test "an outage that's interrupted by excused time or a silence is one failure" 
   expect reliability.mean_time_between_failures() == minutes(5)
 }
 
-// NOTES.md asks the owner whether these should be failures.
-test "a machine that only breaks during excused time has no mean time between failures" {
-  var timeline = timeline_of([(0, :running)])
-  for day in 0..10 {
-    start = minute(day * 24 * 60)
-    timeline.report(:service, start + 8h)
-    timeline.report(:broken, start + 23h)
-    timeline.report(:running, start + 24h)
-  }
-
-  reliability = Reliability(timeline.summary(timeline.latest_report), role_of)
-  expect reliability.failures == 0 and reliability.down_after_excused == 10
-  expect reliability.mean_time_between_failures() is none
-}
-
 test "a failure counts even if it took no time to mend" {
   timeline = timeline_of([(0, :running), (5, :broken), (5, :running)])
   reliability = Reliability(timeline.summary(minute(9)), role_of)

@@ -1,0 +1,115 @@
+import timeinstate { Lifetime, OutOfOrder, Reliability, Role, Timeline, Tracker }
+import ./helpers { minute, minutes }
+
+type Machine = running | off | service | broken | jammed
+
+table role_of(state: Machine) -> Role {
+  :running           => :healthy
+  :off or :service   => :excused
+  :broken or :jammed => :down
+}
+
+// Each report is a minute and a state.
+fn timeline_of(reports: [(Int, Machine)], expires_after: Lifetime? = none) -> Timeline<Machine> {
+  var timeline = Timeline.new(reports[0].1, minute(reports[0].0), expires_after)
+  for (at, state) in reports[1..] { timeline.report(state, minute(at)) }
+  timeline
+}
+
+test "a machine that's broken after each of ten nights off has ten failures" {
+  var reports = List<(Int, Machine)>()
+  for day in 0..10 {
+    midnight = day * 24 * 60
+    reports.push((midnight + 8 * 60, :running))
+    reports.push((midnight + 16 * 60, :off))
+    reports.push((midnight + (24 + 7) * 60, :broken))
+  }
+
+  reliability = Reliability(timeline_of(reports).summary(minute((10 * 24 + 8) * 60)), role_of)
+  expect reliability == Reliability {
+    healthy: minutes(80 * 60),
+    excused: minutes(150 * 60),
+    down: minutes(10 * 60),
+    failures: 10,
+    down_after_excused: 10,
+  }
+
+  expect reliability.mean_time_between_failures() == minutes(8 * 60)
+}
+
+test "a machine that goes silent as it breaks has a failure, but makes no move" {
+  timeline = timeline_of([(0, :running), (10, :running), (35, :broken)], expires_after: 10m)
+  summary = timeline.summary(minute(40))
+  reliability = Reliability(summary, role_of)
+  expect reliability == Reliability {
+    healthy: minutes(20),
+    down: minutes(5),
+    unknown: minutes(15),
+    failures: 1,
+    found_down: 1,
+  }
+
+  expect reliability.mean_time_between_failures() == minutes(20)
+  expect summary.moves.is_empty()
+  expect summary.of(:running).mean_visit() is none and summary.of(:broken).mean_visit() is none
+}
+
+const long_outage: List<(Int, Machine)> = [
+  (0, :running),
+  (60, :broken),
+  (70, :off),
+  (100, :broken),
+  (110, :jammed),
+  (120, :running),
+]
+
+test "an outage is one failure, through a night off and a second state that's down" {
+  reliability = Reliability(timeline_of(long_outage).summary(minute(180)), role_of)
+  expect reliability.failures == 1 and reliability.mean_time_between_failures() == minutes(120)
+  expect reliability.availability() == 0.8
+}
+
+test "any number of excused visits and silences may come before a failure" {
+  timeline = timeline_of(
+    [(0, :running), (5, :off), (30, :service), (35, :off), (60, :broken), (90, :broken)],
+    expires_after: 10m,
+  )
+
+  reliability = Reliability(timeline.summary(minute(95)), role_of)
+  expect reliability == Reliability {
+    healthy: minutes(5),
+    excused: minutes(25),
+    down: minutes(15),
+    unknown: minutes(50),
+    failures: 1,
+    found_down: 2,
+  }
+
+  expect reliability.mean_time_between_failures() == minutes(5)
+}
+
+test "a machine that was never healthy before it was down has had no failure" {
+  timeline = timeline_of([(0, :off), (10, :broken), (20, :running), (50, :off)])
+  reliability = Reliability(timeline.summary(minute(60)), role_of)
+  expect reliability.failures == 0 and reliability.mean_time_between_failures() is none
+  expect reliability.availability() == 0.75
+}
+
+test "a failure goes by the entity's own accepted reports, since it was last removed" {
+  var tracker = Tracker<Text, Machine>.new(expires_after: none)
+  tracker.report("press", :running, minute(0))
+  tracker.report("press", :off, minute(10))
+  tracker.report("lathe", :off, minute(10))
+  tracker.report("lathe", :broken, minute(20))
+  expect tracker.report("press", :broken, minute(5)) fails OutOfOrder { .. }
+  expect Reliability(tracker.total(minute(25)), role_of).failures == 0
+
+  tracker.report("press", :broken, minute(30))
+  reliability = Reliability(tracker.total(minute(40)), role_of)
+  expect reliability.failures == 1 and reliability.mean_time_between_failures() == minutes(10)
+
+  tracker.report("press", :running, minute(45))
+  _ = tracker.remove("press")
+  tracker.report("press", :broken, minute(50))
+  expect Reliability(tracker.total(minute(60)), role_of).failures == 0
+}
