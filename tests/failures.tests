@@ -113,3 +113,33 @@ test "a failure goes by the entity's own accepted reports, since it was last rem
   tracker.report("press", :broken, minute(50))
   expect Reliability(tracker.total(minute(60)), role_of).failures == 0
 }
+
+// What may come between two reports, without saying whether the machine works.
+type Interruption = off | service | silence
+
+// A report that the machine is healthy or down, and what came before it.
+data Sighting { interruptions: List<Interruption>, is_down: Bool, is_jam: Bool }
+
+test "each change from healthy to down is one failure, whatever comes between" (
+  sightings: List<Sighting>,
+) {
+  var tracker = Tracker<Int, Machine>.new(expires_after: 10m)
+  var now = minute(0), changes = 0
+  for index, sighting in sightings {
+    for interruption in sighting.interruptions {
+      match interruption {
+        :off => tracker.report(0, :off, now)
+        :service => tracker.report(0, :service, now)
+        :silence => now += 1h
+      }
+
+      expect Reliability(tracker.total(now), role_of).failures == changes
+    }
+
+    down_state: Machine = if sighting.is_jam { :jammed } else { :broken }
+    tracker.report(0, if sighting.is_down { down_state } else { :running }, now)
+    if sighting.is_down and index > 0 and not sightings[index - 1].is_down { changes += 1 }
+    expect Reliability(tracker.total(now), role_of).failures == changes
+    now += 1m
+  }
+}

@@ -28,8 +28,15 @@ fn runs_of(reports: [Report], lifetime: Int?, now: Int) -> List<Stretch> {
     .map(run => Stretch { state: run[0].state, length: run.sum(stretch => stretch.length) })
 }
 
-// A run, with what's known of its neighbors.
-data Run { state: Machine?, length: Int, before: Machine?, after: Machine?, is_last: Bool }
+// A run, with what's known of its neighbors, and the states of all its entity's earlier runs.
+data Run {
+  state: Machine?,
+  length: Int,
+  before: Machine?,
+  after: Machine?,
+  is_last: Bool,
+  earlier: List<Machine>,
+}
 
 fn model_of(reports: [Report], lifetime: Int?, now: Int) -> List<Run> {
   runs = runs_of(reports, lifetime, now)
@@ -39,6 +46,7 @@ fn model_of(reports: [Report], lifetime: Int?, now: Int) -> List<Run> {
     before: runs.get(index - 1)?.state,
     after: runs.get(index + 1)?.state,
     is_last: index == runs.size - 1,
+    earlier: runs[..index].filter_map(run => run.state),
   })
 }
 
@@ -94,7 +102,10 @@ fn expect_same(summary: Summary<Machine>, runs: [Run], roles: Roles) {
 fn expect_same_reliability(reliability: Reliability, runs: [Run], roles: Roles) {
   healthy = runs.filter(run => role(run.state, roles) == :healthy)
   down = runs.filter(run => role(run.state, roles) == :down)
-  failures = down.count(run => role(run.before, roles) == :healthy)
+  failures = down.count(run => {
+    role(run.earlier.filter(state => role(state, roles) != :excused).last(), roles) == :healthy
+  })
+
   expect reliability == Reliability {
     healthy: time_of(healthy),
     excused: time_of(runs.filter(run => role(run.state, roles) == :excused)),
