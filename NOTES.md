@@ -1,13 +1,6 @@
 # Notes
 
 ## Open questions
-- **What is a failure?** SPEC.md doesn't say. Here it's a seen move from a healthy state straight
-  to one that is down. So `broken, off shift, broken` isn't a second failure, but neither is
-  `running, maintenance, broken` a first one, and nor is being found broken after a silence. Those
-  are counted beside the failures, and stay out of the mean time between failures. So a machine that
-  runs 8 hours a day, and is broken after each of ten nights off, has no failures and no mean. The
-  alternative is to look through excused time, which gives ten failures and 8 hours. That needs the
-  roles while reports are fed in, so one summary could no longer be judged in several ways.
 - **Should a late report be worked in?** Here a report that's older than its entity's latest is
   refused, since only totals are kept. So one dated far in the future blocks its entity's reports
   and summaries until then, and **the whole tracker's total** too. The only way out is to remove the
@@ -29,6 +22,10 @@
 4. Nothing is made up about a silence: it's in no state, and no move is counted across it.
 5. Excused and unknown time count neither for availability nor against it.
 6. A report changes only its own entity, and one that's refused changes nothing.
+7. Each change from healthy to down is exactly one failure. Putting excused visits or silences
+   anywhere between an entity's reports never changes its count.
+8. A count of failures that's given is right for the roles that it's given for.
+9. No reports are kept, and a report takes no longer as the history or the number of states grows.
 
 ## Other rules
 - A summary closes nothing. A report may still be dated before it, and so fill in time that it
@@ -39,3 +36,6 @@
   that's removed. So a removal can reorder the others' states and ties.
 - An entity that's removed leaves the total, along with all its history. If it reports again, it
   starts afresh.
+- A summary of no entities has zero failures under any roles, and leaves a pool's count alone.
+- Summaries are only equal if their failures were counted with the same roles, for the states that
+  were reported, or if neither has a count.

@@ -19,7 +19,7 @@ table role_of(state: Machine) -> Role {
 
 fn main() {
   start = Moment.from_seconds(1_800_000_000)
-  var tracker = Tracker<Text, Machine>.new(expires_after: 1h)
+  var tracker = Tracker<Text, Machine>.new(expires_after: 1h, role_of)
   tracker.report("press", :running, start)
   tracker.report("press", :broken, start + 30m)
   tracker.report("press", :running, start + 40m)  // Nothing more is heard.
@@ -31,6 +31,7 @@ fn main() {
 
   reliability = Reliability(summary, role_of)
   if reliability.availability() is some(share) { Console.print("available: {share}") }  // 0.9
+  if reliability.failures is some(count) { Console.print("failures: {count}") }  // 1
 }
 ```
 
@@ -44,18 +45,21 @@ memory only grows with the entities, and the different states and moves that eac
 
 | Call | What it does |
 |-|-|
-| `Tracker.new(expires_after)` | Sets how long a report is believed. With `none`, it holds until the next. |
+| `Tracker.new(expires_after, role_of)` | Sets how long a report is believed. With `none`, it holds until the next. Leave out `role_of` if you don't want failures counted. |
 | `tracker.report(entity, state, at)` | Records a report. |
 | `tracker.summary(entity, at)` | Sums up one entity until `at`, or is none if it never reported. |
 | `tracker.total(at)` | Pools all the entities. `at` can't be before `tracker.latest_report()`. |
 | `tracker.timelines`, `tracker.remove(entity)` | Lists the entities, and forgets one. |
-| `Timeline.new(state, at, expires_after)` | Follows one entity, with its own `report` and `summary`. Use it if lifetimes differ. |
+| `Timeline.new(state, at, expires_after, role_of)` | Follows one entity, with its own `report` and `summary`. Use it if lifetimes differ. |
 | `summary.span`, `summary.unknown` | The time since the first report, and the part that no report covers. |
 | `summary.of(state)`, `summary.states` | A state's `time()`, `visit_count()`, `longest_stay()` and `mean_visit()`. |
 | `summary.moves`, `summary.move_count(from, to)` | The table of moves. |
 | `summary.next_states(from)` | What followed a state, commonest first, with counts and shares. |
 | `Summary.new()`, `summary.add(other)` | Pools a group of your choice. |
 | `Reliability(summary, role_of)` | Gives `availability()`, `mean_time_between_failures()` and what they come from. |
+
+`new` keeps its `role_of`, so that has to be a named function or a table, or a call such as
+`role_in(_, settings)`. `Reliability` takes a closure too.
 
 Times come back as an `Elapsed`, which is exact to the microsecond, even for a fleet whose total is
 too long for a Duration. It prints as `1h 30m`, and has `float_hours()`, `float_seconds()` and
@@ -77,9 +81,18 @@ too long for a Duration. It prints as `1h 30m`, and has `float_hours()`, `float_
   - `ongoing`: it's still going on at the moment of the summary.
 - **Moves.** A move is a change of state that's reported before the previous report has expired.
 - **Availability** is healthy time, divided by healthy time plus down time.
-- **The mean time between failures** is healthy time, divided by the moves from healthy to down.
-  Other ways of coming to be down are counted separately, in `down_after_excused` and `found_down`.
-  If those are large, as for a machine that goes silent when it breaks, the mean is too hopeful.
+- **A failure** is a report of a state that's down, when the entity's last report that wasn't of an
+  excused state was of a healthy one. Any excused visits and silences may lie between. If that last
+  report was down, it's the same outage, and if there was none, it isn't a failure.
+- **The mean time between failures** is healthy time, divided by the failures.
+- **`down_after_excused`** counts the moves from excused to down, and **`found_down`** the visits
+  that were down at a first report or after a silence. Both can include failures, so don't add them
+  to `failures`.
+- **Other roles.** Any summary can be judged with any roles, for every figure but the failures. Those
+  are counted as the reports come in, with the roles given to `new`. So `reliability.failures` is
+  none, and there's no mean, if an entity in the summary was given no roles, or if a state that it
+  reported now has another role. That goes for each entity in a pool. Roles may differ for states
+  that it never reported. A count of zero means that there were no failures.
 
 ## What's proved
 
@@ -114,14 +127,13 @@ For any summary:
 
 For reliability:
 
-- Each state's time goes to the role that you gave it, and the failures are the moves from healthy
-  to down. `down_after_excused` is the moves from excused to down, and `found_down` is the visits to
-  states that are down, less the moves into them.
+- Each state's time goes to the role that you gave it. `down_after_excused` is the moves from excused
+  to down, and `found_down` is the visits to states that are down, less the moves into them.
 - Availability is healthy time divided, as floats, by healthy plus down time, and is none exactly
   when there was neither. Two summaries that only differ in excused and unknown time have the same
   availability.
 - The mean time between failures is healthy time divided by the failures alone, rounded down to a
-  microsecond, and is none exactly when there were no failures.
+  microsecond, and is none exactly when there were no failures or there's no count.
 
 ### Where the proofs stop
 

@@ -2,7 +2,8 @@
 // proofs, and users can't import it.
 
 import ./core/elapsed { Elapsed }
-import ./core/reliability { Reliability, Role, time_with_role }
+import ./core/failures { Role }
+import ./core/reliability { Reliability, time_with_role }
 import ./core/summary { Summary }
 import ./core/timeline { Lifetime, Timeline }
 import ./core/tracker { Tracker }

@@ -4,6 +4,7 @@
 pub module
 
 import ./core/elapsed
+import ./core/failures
 import ./core/reliability
 import ./core/summary
 import ./core/timeline
@@ -15,7 +16,7 @@ pub type Lifetime = timeline.Lifetime
 pub type NextState<State> = summary.NextState<State>
 pub type OutOfOrder = timeline.OutOfOrder
 pub type Reliability = reliability.Reliability
-pub type Role = reliability.Role
+pub type Role = failures.Role
 pub type StateTotals = visits.StateTotals
 pub type Summary<State> = summary.Summary<State>
 pub type Timeline<State> = timeline.Timeline<State>

@@ -1,13 +1,9 @@
 // Availability and failures, for whichever states the user calls healthy or excused.
 
 import ./elapsed { Elapsed }
+import ./failures { Role }
 import ./summary { Summary }
 import ./visits { StateTotals }
-
-pub type Role =
-  | healthy
-  | excused  // It counts neither way, as planned maintenance may.
-  | down
 
 pub data Reliability {
   // These four add up to the span.
@@ -16,19 +12,20 @@ pub data Reliability {
   down: Elapsed = 0,
   unknown: Elapsed = 0,
 
-  // Seen moves from a healthy state to one that's down.
-  failures: Int = 0,
+  // Changes from healthy to down, whatever excused visits and silences lay between. It's none if
+  // they weren't counted with these roles.
+  failures: Int? = none,
 
-  // Moves from an excused state to one that's down. These aren't failures, or a machine that stays
-  // broken would fail again after each night off.
+  // Moves from an excused state to one that's down. Some of these may be failures too.
   down_after_excused: Int = 0,
 
-  // Visits that were already down at a first report, or after a silence. These aren't failures
-  // either, since nobody saw whether there was a new one.
+  // Visits that were already down at a first report, or after a silence. Some of these may be
+  // failures too.
   found_down: Int = 0,
 }
 
-// The roles aren't stored, so one summary can be judged in several ways.
+// One summary can be judged with any roles. Only the failures need those that came with its
+// reports.
 pub fn Reliability.new<State: Key + Copy + Owned>(
   summary: Summary<State>,
   role_of: pure fn(State) -> Role,
@@ -37,10 +34,7 @@ pub fn Reliability.new<State: Key + Copy + Owned>(
   claim i128(result.healthy) == time_with_role(summary.states.entry_list(), role_of, :healthy)
   claim i128(result.excused) == time_with_role(summary.states.entry_list(), role_of, :excused)
   claim i128(result.down) == time_with_role(summary.states.entry_list(), role_of, :down)
-  claim result.failures == summary.moves.entry_list().sum(move => {
-    if role_of(move.key.0) == :healthy and role_of(move.key.1) == :down { move.value } else { 0 }
-  })
-
+  claim result.failures == summary.failures_under(role_of)
   claim result.down_after_excused == summary.moves.entry_list().sum(move => {
     if role_of(move.key.0) == :excused and role_of(move.key.1) == :down { move.value } else { 0 }
   })
@@ -57,7 +51,11 @@ pub fn Reliability.new<State: Key + Copy + Owned>(
       if role_of(move.key.1) == :down { move.value } else { 0 }
     })
 
-  var reliability = Reliability { unknown: summary.unknown }
+  var reliability = Reliability {
+    unknown: summary.unknown,
+    failures: summary.failures_under(role_of),
+  }
+
   for state, totals in summary.states {
     match role_of(state) {
       :healthy => reliability.healthy += totals.time()
@@ -74,11 +72,7 @@ pub fn Reliability.new<State: Key + Copy + Owned>(
 
     // A visit that began with a move was seen to start, so it wasn't found down.
     reliability.found_down -= count
-    match role_of(from) {
-      :healthy => reliability.failures += count
-      :excused => reliability.down_after_excused += count
-      :down => {}  // It's the same outage.
-    }
+    if role_of(from) == :excused { reliability.down_after_excused += count }
   }
 
   reliability
@@ -93,18 +87,21 @@ pub fn Reliability.availability(self) -> F64? {
   if counted > 0 { F64(@healthy) / F64(counted) } else { none }
 }
 
-// The healthy time for each failure, rounded down to a microsecond, if there were any. It includes
-// healthy time that hasn't ended in a failure, since leaving out the long runs would bias it.
+// The healthy time for each failure, rounded down to a microsecond, if any were counted. It
+// includes healthy time that hasn't ended in a failure, since leaving out the long runs would bias
+// it.
 pub fn Reliability.mean_time_between_failures(self) -> Elapsed? {
-  claim (result is not none) == (@failures > 0)
-  claim if result is some(mean) { i128(mean) == i128(@healthy) / @failures }
-
-  // It never promises more healthy time than there was, and is short by less than a microsecond.
-  claim if result is some(mean) and @healthy >= 0 {
-    i128(mean) * @failures <= i128(@healthy) < (i128(mean) + 1) * @failures
+  claim (result is not none) == (@failures is some(count) and count > 0)
+  claim if result is some(mean) and @failures is some(count) {
+    i128(mean) == i128(@healthy) / count
   }
 
-  if @failures > 0 { @healthy / @failures } else { none }
+  // It never promises more healthy time than there was, and is short by less than a microsecond.
+  claim if result is some(mean) and @failures is some(count) and @healthy >= 0 {
+    i128(mean) * count <= i128(@healthy) < (i128(mean) + 1) * count
+  }
+
+  if @failures is some(count) and count > 0 { @healthy / count } else { none }
 }
 
 pub spec fn time_with_role<State: Key + Copy + Owned>(

@@ -1,6 +1,7 @@
 // Where the time went, for one entity or for several together.
 
 import ./elapsed { Elapsed }
+import ./failures { FailureCount, FailureCounter, Role }
 import ./visits { StateTotals, VisitKind }
 
 pub type Summary<State: Key + Copy + Owned> {
@@ -20,6 +21,9 @@ pub type Summary<State: Key + Copy + Owned> {
 
   // The states that followed each one, so that `next_states` needn't look through every move.
   exits: Map<State, Set<State>>,
+
+  // This is none if an entity was given no roles, or if two were given different ones for a state.
+  internal readonly failures: FailureCount<State>?,
 }
   // No time is lost, and none is counted twice.
   claim total_time(@states.values()) + i128(@unknown) == i128(@span)
@@ -47,7 +51,14 @@ pub data NextState<State: Key + Copy + Owned> { state: State, count: Int, share:
 
 // A summary of no entities, to add others to.
 pub fn Summary.new() -> Summary<State> {
-  Summary { span: 0, unknown: 0, states: Map(), moves: Map(), exits: Map() }
+  Summary {
+    span: 0,
+    unknown: 0,
+    states: Map(),
+    moves: Map(),
+    exits: Map(),
+    failures: FailureCount {},
+  }
 }
 
 // The totals are all zero for a state that was never reported.
@@ -123,6 +134,22 @@ pub fn Summary.add(edit self, other: Summary<State>) {
 
     @add_moves(from, to, count)
   }
+
+  if edit @failures is some(ours) and other.failures is some(theirs) and ours.agrees_with(theirs) {
+    ours.add(theirs)
+  } else {
+    @failures = none
+  }
+}
+
+// The number of failures, if each state that was reported had this role when they were counted.
+internal fn Summary.failures_under(self, role_of: pure fn(State) -> Role) -> Int? {
+  (try @failures).under(role_of)
+}
+
+// Call this once all of the entity's visits have been added.
+internal fn Summary.set_failures(edit self, counter: FailureCounter<State>?) {
+  @failures = counter?.total(@states.keys())
 }
 
 internal fn Summary.add_visit(edit self, state: State, kind: VisitKind, length: Elapsed) {

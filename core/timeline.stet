@@ -1,6 +1,7 @@
 // Follows one entity from report to report. It keeps totals, and not the reports themselves.
 
 import ./elapsed { Elapsed }
+import ./failures { FailureCounter, Role, Roles, share_roles }
 import ./summary { Summary }
 import ./visits { VisitKind }
 
@@ -23,19 +24,40 @@ pub type Timeline<State: Key + Copy + Owned> {
   pub readonly latest_report: Moment,
   visit: Visit<State>,
 
-  // All that happened before that visit.
+  // All that happened before that visit, apart from the failures.
   past: Summary<State>,
+
+  // This is none if no roles were given.
+  internal readonly counter: FailureCounter<State>?,
 }
   claim @first_report <= @visit.since <= @latest_report
   claim @past.span == Elapsed.from(@visit.since - @first_report)
 
 // Begins with an entity's first report. Nobody saw that visit start. If `expires_after` is none,
-// each report holds until the next, which suits a source that only reports changes.
-pub fn Timeline.new(state: State, at: Moment, expires_after: Lifetime?) -> Timeline<State> {
+// each report holds until the next, which suits a source that only reports changes. Failures are
+// only counted if it's given `role_of`.
+pub fn Timeline.new(
+  state: State,
+  at: Moment,
+  expires_after: Lifetime?,
+  take role_of: (fn(State) -> Role)? = none,
+) -> Timeline<State> {
+  Timeline.with_shared_roles(state, at, expires_after, share_roles(role_of))
+}
+
+internal fn Timeline.with_shared_roles(
+  state: State,
+  at: Moment,
+  expires_after: Lifetime?,
+  roles: Frozen<Roles<State>>?,
+) -> Timeline<State> {
   claim result.first_report == at and result.latest_report == at
   claim result.expires_after == expires_after
   claim result.visit == Visit { state, since: at, start_was_seen: false }
   claim result.past.states.is_empty() and result.past.moves.is_empty()
+
+  var counter = roles.map(shared => FailureCounter { roles: shared })
+  if edit counter is some(started) { started.report(state) }
 
   Timeline {
     expires_after,
@@ -43,6 +65,7 @@ pub fn Timeline.new(state: State, at: Moment, expires_after: Lifetime?) -> Timel
     latest_report: at,
     visit: Visit { state, since: at, start_was_seen: false },
     past: Summary.new(),
+    counter,
   }
 }
 
@@ -104,6 +127,7 @@ pub fn Timeline.report(edit self, state: State, at: Moment) fails OutOfOrder {
     @visit = Visit { state, since: at, start_was_seen: true }
   }
 
+  if edit @counter is some(counter) { counter.report(state) }
   @latest_report = at
 }
 
@@ -137,6 +161,7 @@ pub fn Timeline.summary(self, at: Moment) -> Summary<State> fails OutOfOrder {
     summary.add_visit(@visit.state, :ongoing, Elapsed.from(at - @visit.since))
   }
 
+  summary.set_failures(@counter)
   summary
 }
 

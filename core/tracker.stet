@@ -1,22 +1,28 @@
 // Follows many entities, with a Timeline for each.
 
+import ./failures { Role, Roles, share_roles }
 import ./summary { Summary }
 import ./timeline { Lifetime, OutOfOrder, Timeline }
 import ./visits { VisitKind }
 
 pub type Tracker<Entity: Key + Copy + Owned, State: Key + Copy + Owned> {
   expires_after: Lifetime?,
+  roles: Frozen<Roles<State>>?,
 
   // Each entity that has reported.
   pub readonly timelines: Map<Entity, Timeline<State>>,
 }
   claim every _, timeline in @timelines { timeline.expires_after == @expires_after }
 
-// If `expires_after` is none, each report holds until its entity's next one.
-pub fn Tracker.new(expires_after: Lifetime?) -> Tracker<Entity, State> {
+// If `expires_after` is none, each report holds until its entity's next one. Failures are only
+// counted if it's given `role_of`.
+pub fn Tracker.new(
+  expires_after: Lifetime?,
+  take role_of: (fn(State) -> Role)? = none,
+) -> Tracker<Entity, State> {
   claim result.expires_after == expires_after and result.timelines.is_empty()
 
-  Tracker { expires_after, timelines: Map() }
+  Tracker { expires_after, roles: share_roles(role_of), timelines: Map() }
 }
 
 // Records that an entity was in a state at a moment. Each entity's reports have to be in order of
@@ -35,14 +41,14 @@ pub fn Tracker.report(edit self, entity: Entity, state: State, at: Moment) fails
       and after.first_report == (old @timelines.get(entity)?.first_report else at)
   }
 
-  // The entity gets the visits and moves that a Timeline of its own would.
+  // The entity gets the visits, moves and failures that a Timeline of its own would.
   claim if succeeds {
     identical(
       @timelines[entity],
       if (old self).timelines.get(entity) is some(before) {
         with_report(before, state, at)
       } else {
-        Timeline.new(state, at, @expires_after)
+        Timeline.with_shared_roles(state, at, @expires_after, @roles)
       },
     )
   }
@@ -55,7 +61,7 @@ pub fn Tracker.report(edit self, entity: Entity, state: State, at: Moment) fails
   if edit @timelines.get(entity) is some(timeline) {
     timeline.report(state, at)
   } else {
-    @timelines[entity] = Timeline.new(state, at, @expires_after)
+    @timelines[entity] = Timeline.with_shared_roles(state, at, @expires_after, @roles)
   }
 }
 

@@ -48,7 +48,7 @@ fn percent(share: F64) -> Text { "{(share * 100.0).to_fixed(1)}%" }
 
 fn main() {
   start = Moment.from_seconds(1_800_000_000)
-  var tracker = Tracker<Text, Machine>.new(expires_after: 1h)
+  var tracker = Tracker<Text, Machine>.new(expires_after: 1h, role_of)
   for (machine, minutes, state) in reports { tracker.report(machine, state, start + minutes * 1m) }
 
   now = start + 4h

@@ -11,7 +11,7 @@ table role_of(state: Machine) -> Role {
 
 // Each report is a minute and a state.
 fn timeline_of(reports: [(Int, Machine)], expires_after: Lifetime? = none) -> Timeline<Machine> {
-  var timeline = Timeline.new(reports[0].1, minute(reports[0].0), expires_after)
+  var timeline = Timeline.new(reports[0].1, minute(reports[0].0), expires_after, role_of)
   for (at, state) in reports[1..] { timeline.report(state, minute(at)) }
   timeline
 }
@@ -69,6 +69,13 @@ test "an outage is one failure, through a night off and a second state that's do
   expect reliability.availability() == 0.8
 }
 
+test "with other roles there's still an availability, but no count of failures" {
+  summary = timeline_of(long_outage).summary(minute(180))
+  reliability = Reliability(summary, state => if state == :off { :healthy } else { role_of(state) })
+  expect reliability.availability() == 150.0 / 180.0
+  expect reliability.failures is none and reliability.mean_time_between_failures() is none
+}
+
 test "any number of excused visits and silences may come before a failure" {
   timeline = timeline_of(
     [(0, :running), (5, :off), (30, :service), (35, :off), (60, :broken), (90, :broken)],
@@ -96,7 +103,7 @@ test "a machine that was never healthy before it was down has had no failure" {
 }
 
 test "a failure goes by the entity's own accepted reports, since it was last removed" {
-  var tracker = Tracker<Text, Machine>.new(expires_after: none)
+  var tracker = Tracker<Text, Machine>.new(expires_after: none, role_of)
   tracker.report("press", :running, minute(0))
   tracker.report("press", :off, minute(10))
   tracker.report("lathe", :off, minute(10))
@@ -123,7 +130,7 @@ data Sighting { interruptions: List<Interruption>, is_down: Bool, is_jam: Bool }
 test "each change from healthy to down is one failure, whatever comes between" (
   sightings: List<Sighting>,
 ) {
-  var tracker = Tracker<Int, Machine>.new(expires_after: 10m)
+  var tracker = Tracker<Int, Machine>.new(expires_after: 10m, role_of)
   var now = minute(0), changes = 0
   for index, sighting in sightings {
     for interruption in sighting.interruptions {

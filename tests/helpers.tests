@@ -20,7 +20,7 @@ pub fn timeline_of(
   reports: [(Int, Machine)],
   expires_after: Lifetime? = none,
 ) -> Timeline<Machine> {
-  var timeline = Timeline.new(reports[0].1, minute(reports[0].0), expires_after)
+  var timeline = Timeline.new(reports[0].1, minute(reports[0].0), expires_after, role_of)
   for (at, state) in reports[1..] { timeline.report(state, minute(at)) }
   timeline
 }

@@ -56,7 +56,8 @@ fn time_of(runs: [Run]) -> Elapsed { minutes(runs.sum(run => run.length)) }
 // A role for each state. They're generated, so that several states may be down, or none.
 type Roles = [Role; 4]
 
-fn role(state: Machine?, roles: Roles) -> Role? { roles[Int(try state)] }
+fn role_in(state: Machine, roles: Roles) -> Role { roles[Int(state)] }
+fn role(state: Machine?, roles: Roles) -> Role? { role_in(try state, roles) }
 
 fn visits_of(runs: [Run]) -> Visits {
   longest = runs.map(run => run.length).max() else 0
@@ -182,7 +183,8 @@ test "every summary agrees with the model" (
   lifetime: Limit?,
   roles: Roles,
 ) {
-  var tracker = Tracker<Entity, Machine>.new(lifetime.map(limit => Lifetime(limit * 1m)))
+  var tracker =
+    Tracker<Entity, Machine>.new(lifetime.map(limit => Lifetime(limit * 1m)), role_in(_, roles))
   var kept = List<Report>(), clock = 0
   for index, step in steps {
     clock += step.delay

@@ -1,5 +1,5 @@
-import timeinstate { Elapsed, Reliability }
-import ./helpers { minute, minutes, role_of, timeline_of }
+import timeinstate { Elapsed, Reliability, Role, Timeline }
+import ./helpers { Machine, minute, minutes, role_of, timeline_of }
 
 test "excused and unknown time count neither way" {
   timeline = timeline_of(
@@ -40,14 +40,24 @@ test "availability is from 0 to 1, and only down time takes from it" (
   expect Reliability { ..reliability, healthy: 0 }.availability() == 0.0
 }
 
+fn strict_role_of(state: Machine) -> Role {
+  if state == :running { :healthy } else { :down }
+}
+
 test "one summary can be judged with different roles" {
   summary = timeline_of([(0, :running), (10, :idle), (20, :broken)]).summary(minute(40))
-  strict = Reliability(summary, state => if state == :running { :healthy } else { :down })
+  strict = Reliability(summary, strict_role_of)
   expect Reliability(summary, role_of).availability() == 0.5
   expect strict.availability() == 0.25
+  expect strict.failures is none and strict.found_down == 0
+}
 
-  // The move from idle to broken is part of the same outage.
-  expect strict.failures == 1 and strict.found_down == 0
+test "a move between two states that are down is part of the same outage" {
+  var timeline =
+    Timeline<Machine>.new(:running, minute(0), expires_after: none, role_of: strict_role_of)
+  timeline.report(:idle, minute(10))
+  timeline.report(:broken, minute(20))
+  expect Reliability(timeline.summary(minute(40)), strict_role_of).failures == 1
 }
 
 test "an outage that's interrupted by excused time or a silence is one failure" {

@@ -1,0 +1,65 @@
+// Counts failures as the reports come in. That can't be left until later, since what came before a
+// silence or an excused visit isn't in the table of moves.
+
+pub type Role =
+  | healthy
+  | excused  // It counts neither way, as planned maintenance may.
+  | down
+
+// The user's roles. Their function may hold a table of every state, so it's shared as a Frozen, and
+// isn't copied for each entity.
+internal data Roles<State: Key + Copy + Owned> { role_of: fn(State) -> Role }
+
+internal fn share_roles<State: Key + Copy + Owned>(
+  take given: (fn(State) -> Role)?,
+) -> Frozen<Roles<State>>? {
+  Frozen.of(Roles { role_of: try given })
+}
+
+// Follows one entity's reports. It's told nothing of times, so a silence can't matter.
+internal data FailureCounter<State: Key + Copy + Owned> {
+  roles: Frozen<Roles<State>>,
+  count: Int = 0,
+
+  // Whether the last report that wasn't of an excused state was of a healthy one.
+  was_healthy: Bool = false,
+}
+
+internal fn FailureCounter.report(edit self, state: State) {
+  match @roles.role_of(state) {
+    :healthy => @was_healthy = true
+    :excused => {}
+    :down => {
+      if @was_healthy { @count += 1 }
+      @was_healthy = false
+    }
+  }
+}
+
+// The count so far. `states` has to have each state that was reported.
+internal fn FailureCounter.total(self, states: [State]) -> FailureCount<State> {
+  FailureCount { count: @count, roles: Map.of(states, state => (state, @roles.role_of(state))) }
+}
+
+// A number of failures, and the role that it was counted with for each state that was reported.
+internal data FailureCount<State: Key + Copy + Owned> {
+  count: Int = 0,
+  roles: Map<State, Role> = Map(),
+}
+
+// The count, unless these roles differ from those that it was counted with.
+internal fn FailureCount.under(self, role_of: pure fn(State) -> Role) -> Int? {
+  if @roles.all((state, role) => role_of(state) == role) { @count } else { none }
+}
+
+// Whether no state has one role here and another there.
+internal fn FailureCount.agrees_with(self, other: FailureCount<State>) -> Bool {
+  other.roles.all((state, role) => (@roles.get(state) else role) == role)
+}
+
+internal fn FailureCount.add(edit self, other: FailureCount<State>) {
+  proved require @agrees_with(other)
+
+  @count += other.count
+  for state, role in other.roles { @roles[state] = role }
+}
