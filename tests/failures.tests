@@ -1,4 +1,4 @@
-import timeinstate { Lifetime, OutOfOrder, Reliability, Role, Timeline, Tracker }
+import timeinstate { Lifetime, OutOfOrder, Reliability, Role, Summary, Timeline, Tracker }
 import ./helpers { minute, minutes }
 
 type Machine = running | off | service | broken | jammed
@@ -7,6 +7,10 @@ table role_of(state: Machine) -> Role {
   :running           => :healthy
   :off or :service   => :excused
   :broken or :jammed => :down
+}
+
+fn off_is_healthy(state: Machine) -> Role {
+  if state == :off { :healthy } else { role_of(state) }
 }
 
 // Each report is a minute and a state.
@@ -71,7 +75,7 @@ test "an outage is one failure, through a night off and a second state that's do
 
 test "with other roles there's still an availability, but no count of failures" {
   summary = timeline_of(long_outage).summary(minute(180))
-  reliability = Reliability(summary, state => if state == :off { :healthy } else { role_of(state) })
+  reliability = Reliability(summary, off_is_healthy)
   expect reliability.availability() == 150.0 / 180.0
   expect reliability.failures is none and reliability.mean_time_between_failures() is none
 }
@@ -149,4 +153,36 @@ test "each change from healthy to down is one failure, whatever comes between" (
     expect Reliability(tracker.total(now), role_of).failures == changes
     now += 1m
   }
+}
+
+// The summary of a machine that runs, is in another state, and then breaks.
+fn breakdown(between: Machine, take roles: (fn(Machine) -> Role)?) -> Summary<Machine> {
+  var timeline = Timeline<Machine>.new(:running, minute(0), none, roles)
+  timeline.report(between, minute(10))
+  timeline.report(:broken, minute(20))
+  timeline.summary(minute(30))
+}
+
+test "without roles there's no count, for the entity or for a pool that it's in" {
+  var pool = Summary<Machine>.new()
+  expect Reliability(pool, role_of).failures == 0
+
+  uncounted = breakdown(:off, none)
+  expect Reliability(uncounted, role_of).failures is none
+  expect Reliability(uncounted, role_of).availability() == 0.5
+
+  pool.add(uncounted)
+  pool.add(breakdown(:off, role_of))
+  expect Reliability(pool, role_of).failures is none
+}
+
+test "a pool keeps its count until two entities have different roles for a state they reported" {
+  var pool = breakdown(:off, role_of)
+  pool.add(breakdown(:service, off_is_healthy))
+  expect Reliability(pool, role_of).failures == 2
+  expect Reliability(pool, off_is_healthy).failures is none
+
+  pool.add(breakdown(:off, off_is_healthy))
+  expect Reliability(pool, role_of).failures is none
+  expect Reliability(pool, off_is_healthy).failures is none
 }

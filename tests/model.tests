@@ -1,7 +1,9 @@
 // Compares the package with a slow model. That keeps every report, writes out what was known in
 // each minute, and reads the visits off the runs of equal states.
 
-import timeinstate { Elapsed, Lifetime, OutOfOrder, Reliability, Role, Summary, Tracker, Visits }
+import timeinstate {
+  Elapsed, Lifetime, OutOfOrder, Reliability, Role, Summary, Timeline, Tracker, Visits,
+}
 import ./helpers { Machine, minute, minutes }
 
 // With three, a removal can come from the middle.
@@ -100,7 +102,12 @@ fn expect_same(summary: Summary<Machine>, runs: [Run], roles: Roles) {
   expect_same_reliability(Reliability(summary, state => roles[Int(state)]), runs, roles)
 }
 
-fn expect_same_reliability(reliability: Reliability, runs: [Run], roles: Roles) {
+fn expect_same_reliability(
+  reliability: Reliability,
+  runs: [Run],
+  roles: Roles,
+  is_counted: Bool = true,
+) {
   healthy = runs.filter(run => role(run.state, roles) == :healthy)
   down = runs.filter(run => role(run.state, roles) == :down)
   failures = down.count(run => {
@@ -112,7 +119,7 @@ fn expect_same_reliability(reliability: Reliability, runs: [Run], roles: Roles) 
     excused: time_of(runs.filter(run => role(run.state, roles) == :excused)),
     down: time_of(down),
     unknown: time_of(runs.filter(run => run.state is none)),
-    failures,
+    failures: if is_counted { failures } else { none },
     down_after_excused: down.count(run => role(run.before, roles) == :excused),
     found_down: down.count(run => run.before is none),
   }
@@ -122,7 +129,7 @@ fn expect_same_reliability(reliability: Reliability, runs: [Run], roles: Roles) 
   expect reliability.availability()
     == if counted == 0 { none } else { some(F64(up) / F64(counted)) }
   expect reliability.mean_time_between_failures()
-    == if failures == 0 { none } else { some(time_of(healthy) / failures) }
+    == if failures == 0 or not is_counted { none } else { some(time_of(healthy) / failures) }
 }
 
 // The numbers are small, so that ties and reports right at an expiry are common.
@@ -208,5 +215,46 @@ test "every summary agrees with the model" (
       kept.retain(report => report.entity != removal.entity)
       expect_same_tracker(tracker, kept, lifetime, now, roles)
     }
+  }
+}
+
+// An entity's reports, and the roles that it was given. Those are the ones that it's judged with,
+// but for a few changes, since roles that were drawn afresh would seldom agree.
+data Member {
+  first: Machine,
+  later: List<Machine>,
+  has_roles: Bool,
+  changes: List<(Machine, Role)>,
+}
+
+fn Member.roles(self, judged_with: Roles) -> Roles {
+  var roles = judged_with
+  for (state, changed) in @changes { roles[Int(state)] = changed }
+  roles
+}
+
+test "a pool has the right count of failures, or none if its roles differ" (
+  members: [Member; 3],
+  roles: Roles,
+) {
+  var pool = Summary<Machine>.new(), runs = List<Run>(), is_counted = true
+  for member in members {
+    own_roles = member.roles(roles)
+    var timeline = if member.has_roles {
+      Timeline.new(member.first, minute(0), none, role_in(_, own_roles))
+    } else {
+      Timeline.new(member.first, minute(0), none)
+    }
+
+    for index, state in member.later { timeline.report(state, minute(index + 1)) }
+    states = [member.first] + member.later
+    pool.add(timeline.summary(minute(states.size)))
+
+    reports = List.filled_by(states.size, at => Report { entity: :press, state: states[at], at })
+    runs.append(model_of(reports, none, states.size))
+    is_counted = is_counted
+      and member.has_roles
+      and states.all(state => role(state, own_roles) == role(state, roles))
+    expect_same_reliability(Reliability(pool, x => role_in(x, roles)), runs, roles, is_counted)
   }
 }
