@@ -1,6 +1,6 @@
 // Work that grows much faster than its input takes these tests past a test's limit.
 
-import timeinstate { Reliability, Summary, Timeline, Tracker }
+import timeinstate { Reliability, Role, Summary, Timeline, Tracker }
 import ./helpers { minute }
 
 test "what comes next can be read for each of 100,000 jobs" {
@@ -28,10 +28,12 @@ fn Shape.report(self, index: Int) -> (Int, Int) {
   }
 }
 
+fn role_by_turns(state: Int) -> Role { Role.all[state % 3] }
+
 test "every figure can be read, whichever way the input is large" {
   reports = 200_000
   shape = each(Shape.all)
-  var tracker = Tracker<Int, Int>.new(expires_after: none)
+  var tracker = Tracker<Int, Int>.new(expires_after: none, role_of: role_by_turns)
   for index in 0..reports {
     (entity, state) = shape.report(index)
     tracker.report(entity, state, minute(index))
@@ -46,6 +48,7 @@ test "every figure can be read, whichever way the input is large" {
   expect states.sum(state => total.next_states(state).sum(next => next.count)) == moves
   expect total.moves.keys().sum(((from, to)) => total.move_count(from, to)) == moves
   expect Reliability(total, _ => :down).found_down == tracker.timelines.size
+  expect Reliability(total, role_by_turns).failures is not none
 
   var pool = Summary<Int>.new()
   for entity in tracker.timelines.keys() {
@@ -54,4 +57,16 @@ test "every figure can be read, whichever way the input is large" {
   }
 
   expect pool == total
+}
+
+fn role_in(state: Int, roles: [Role]) -> Role { roles[state] }
+
+test "a new entity costs no more if the roles are a table of a million states" {
+  roles = List.filled_by(1_000_000, role_by_turns)
+  var tracker = Tracker<Int, Int>.new(expires_after: none, role_of: role_in(_, roles))
+
+  // Each entity is healthy, excused and then down, in three states of its own.
+  for state in 0..300_000 { tracker.report(state / 3, state, minute(state)) }
+  total = tracker.total(minute(300_000))
+  expect Reliability(total, state => roles[state]).failures == 100_000
 }
