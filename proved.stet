@@ -198,12 +198,14 @@ pub fn starts_afresh(
   entity: Int,
   state: Int,
   at: Moment,
+  role_of: (fn(Int) -> Role)?,
 ) -> ProofOnly<Bool> {
   require tracker.timelines.has(entity)
+  proved require identical(role_of, tracker.given_roles())
 
   claim succeeds and result
 
-  var fresh = Tracker<Int, Int>.new(tracker.timelines[entity].expires_after)
+  var fresh = Tracker<Int, Int>.new(tracker.timelines[entity].expires_after, role_of)
   fresh.report(entity, state, at)
   _ = tracker.remove(entity)
   tracker.report(entity, state, at)

@@ -13,6 +13,9 @@ pub type Tracker<Entity: Key + Copy + Owned, State: Key + Copy + Owned> {
   pub readonly timelines: Map<Entity, Timeline<State>>,
 }
   claim every _, timeline in @timelines { timeline.expires_after == @expires_after }
+  claim every _, timeline in @timelines {
+    identical(timeline.counter?.roles.role_of, @given_roles())
+  }
 
 // If `expires_after` is none, each report holds until its entity's next one. Failures are only
 // counted if it's given `role_of`.
@@ -21,6 +24,7 @@ pub fn Tracker.new(
   take role_of: (fn(State) -> Role)? = none,
 ) -> Tracker<Entity, State> {
   claim result.expires_after == expires_after and result.timelines.is_empty()
+  claim identical(result.given_roles(), role_of)
 
   Tracker { expires_after, roles: share_roles(role_of), timelines: Map() }
 }
@@ -48,12 +52,12 @@ pub fn Tracker.report(edit self, entity: Entity, state: State, at: Moment) fails
       if (old self).timelines.get(entity) is some(before) {
         with_report(before, state, at)
       } else {
-        Timeline.with_shared_roles(state, at, @expires_after, @roles)
+        Timeline.new(state, at, @expires_after, @given_roles())
       },
     )
   }
 
-  claim @expires_after == old @expires_after
+  claim @expires_after == old @expires_after and identical(@given_roles(), (old self).given_roles())
   claim every other: Entity {
     other == entity or identical(@timelines.get(other), (old self).timelines.get(other))
   }
@@ -126,7 +130,7 @@ pub fn Tracker.latest_report(self) -> Moment? {
 pub fn Tracker.remove(edit self, entity: Entity) -> Timeline<State>? {
   claim identical(result, (old self).timelines.get(entity))
   claim not @timelines.has(entity)
-  claim @expires_after == old @expires_after
+  claim @expires_after == old @expires_after and identical(@given_roles(), (old self).given_roles())
   claim every other: Entity {
     other == entity or identical(@timelines.get(other), (old self).timelines.get(other))
   }
@@ -135,6 +139,8 @@ pub fn Tracker.remove(edit self, entity: Entity) -> Timeline<State>? {
 }
 
 // The claims above are written in terms of these definitions.
+
+pub spec fn Tracker.given_roles(self) -> (fn(State) -> Role)? { @roles?.role_of }
 
 // A claim can't make a call that edits its argument, so this reports to a copy.
 fn with_report<State: Key + Copy + Owned>(
