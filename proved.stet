@@ -2,7 +2,7 @@
 // proofs, and users can't import it.
 
 import ./core/elapsed { Elapsed }
-import ./core/failures { Role }
+import ./core/failures { Role, failures_in, last_unexcused_role }
 import ./core/reliability { Reliability, time_with_role }
 import ./core/summary { Summary }
 import ./core/timeline { Lifetime, Timeline }
@@ -225,6 +225,65 @@ pub fn judge(summary: Summary<Int>, healthy: [Int], excused: [Int]) -> Reliabili
   claim result.healthy + result.excused + result.down + result.unknown == summary.span
 
   Reliability(summary, state => role_in(state, healthy, excused))
+}
+
+// Any choice of roles that two lists can make.
+pub data RoleLists { healthy: List<Int>, excused: List<Int> }
+
+fn listed_role(state: Int, roles: RoleLists) -> Role {
+  role_in(state, roles.healthy, roles.excused)
+}
+
+// Follows a whole history with one choice of roles, and judges it with another. A count is given
+// exactly if they agree on the states that were reported, and then it's right for the second. It
+// depends on neither the times nor the lifetime, so a silence never changes it.
+pub fn failures_of_history(
+  states: [Int],
+  times: [Moment],
+  lifetime: Lifetime?,
+  now: Moment,
+  counted: RoleLists,
+  judged: RoleLists,
+) -> Int? {
+  require states.size == times.size > 0
+
+  spec agree = every state in states { listed_role(state, counted) == listed_role(state, judged) }
+
+  claim if times.is_sorted() and times[times.size - 1] <= now { succeeds }
+  claim if succeeds { (result is not none) == agree }
+  claim if succeeds and result is some(count) {
+    count == failures_in(states, state => listed_role(state, judged))
+  }
+
+  var timeline = Timeline.new(states[0], times[0], lifetime, listed_role(_, counted))
+  for index in 1..states.size {
+    invariant timeline.latest_report == times[index - 1]
+    invariant timeline.has_followed(states[..index], state => listed_role(state, counted))
+
+    timeline.report(states[index], times[index])
+  }
+
+  proof only_reported_roles_matter(states, counted, judged)
+  summary = timeline.summary(now)
+  prove every state: Int {
+    summary.counted_role(state)
+      == if states.has(state) { some(listed_role(state, counted)) } else { none }
+  }
+
+  Reliability(summary, state => listed_role(state, judged)).failures
+}
+
+proof fn only_reported_roles_matter(states: [Int], a: RoleLists, b: RoleLists) {
+  spec agree = every state in states { listed_role(state, a) == listed_role(state, b) }
+
+  claim if agree {
+    failures_in(states, state => listed_role(state, a))
+        == failures_in(states, state => listed_role(state, b))
+      and last_unexcused_role(states, state => listed_role(state, a))
+        == last_unexcused_role(states, state => listed_role(state, b))
+  }
+
+  if states.size > 0 { only_reported_roles_matter(states[..states.size - 1], a, b) }
 }
 
 // Two summaries that only differ in their excused and unknown time have the same availability.

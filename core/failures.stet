@@ -38,6 +38,11 @@ internal fn FailureCounter.report(edit self, state: State) {
 
 // The count so far. `states` has to have each state that was reported.
 internal fn FailureCounter.total(self, states: [State]) -> FailureCount<State> {
+  claim result.count == @count
+  claim every state: State {
+    result.roles.get(state) == if states.has(state) { some(@roles.role_of(state)) } else { none }
+  }
+
   FailureCount { count: @count, roles: Map.of(states, state => (state, @roles.role_of(state))) }
 }
 
@@ -62,4 +67,24 @@ internal fn FailureCount.add(edit self, other: FailureCount<State>) {
 
   @count += other.count
   for state, role in other.roles { @roles[state] = role }
+}
+
+// What a failure is, in terms of all the states that an entity has reported, in order. It's a
+// report of a state that's down, when the last one before it that wasn't excused was healthy.
+pub spec fn failures_in<State: Key + Copy + Owned>(
+  states: [State],
+  role_of: fn(State) -> Role,
+) -> Int {
+  latest = states.last() else return 0
+  earlier = states[..states.size - 1]
+  is_failure = role_of(latest) == :down and last_unexcused_role(earlier, role_of) == :healthy
+  failures_in(earlier, role_of) + Int(is_failure)
+}
+
+pub spec fn last_unexcused_role<State: Key + Copy + Owned>(
+  states: [State],
+  role_of: fn(State) -> Role,
+) -> Role? {
+  role = role_of(try states.last())
+  if role == :excused { last_unexcused_role(states[..states.size - 1], role_of) } else { role }
 }

@@ -144,6 +144,10 @@ pub fn Summary.add(edit self, other: Summary<State>) {
 
 // The number of failures, if each state that was reported had this role when they were counted.
 internal fn Summary.failures_under(self, role_of: pure fn(State) -> Role) -> Int? {
+  spec agree = every state: State { (@counted_role(state) else role_of(state)) == role_of(state) }
+
+  claim result == if agree { @failures?.count } else { none }
+
   (try @failures).under(role_of)
 }
 
@@ -182,5 +186,8 @@ internal fn Summary.add_moves(edit self, from: State, to: State, count: Int) {
   if seen == 0 { @exits.get_or_insert(from, Set()).add(to) }
   seen += count
 }
+
+// The role that a state had when the failures were counted, if they were and it was reported.
+pub spec fn Summary.counted_role(self, state: State) -> Role? { (try @failures).roles.get(state) }
 
 spec fn total_time(states: [StateTotals]) -> Int { states.sum(totals => totals.exact_time()) }

@@ -1,7 +1,7 @@
 // Follows one entity from report to report. It keeps totals, and not the reports themselves.
 
 import ./elapsed { Elapsed }
-import ./failures { FailureCounter, Role, Roles, share_roles }
+import ./failures { FailureCounter, Role, Roles, failures_in, last_unexcused_role, share_roles }
 import ./summary { Summary }
 import ./visits { VisitKind }
 
@@ -151,6 +151,16 @@ pub fn Timeline.summary(self, at: Moment) -> Summary<State> fails OutOfOrder {
     every state: State { result.of(state).complete == @past.of(state).complete }
   }
 
+  // The count comes with the role of each state that was reported, and of no others.
+  claim if succeeds { result.failures?.count == @counter?.count }
+  claim if succeeds and @counter is some(counter) {
+    every state: State {
+      is_reported = state == @visit.state or @past.states.has(state)
+      result.counted_role(state)
+        == if is_reported { some(counter.roles.role_of(state)) } else { none }
+    }
+  }
+
   @check_order(at)
 
   var summary = @past
@@ -195,5 +205,16 @@ spec fn Timeline.has_counted_visit(
   summary.of(@visit.state).has_one_more(@past.of(@visit.state), kind, length)
     and every other: State {
       other == @visit.state or summary.of(other) == @past.of(other)
+    }
+}
+
+// Whether these are the states that it was given, and it has counted their failures.
+pub spec fn Timeline.has_followed(self, states: [State], role_of: fn(State) -> Role) -> Bool {
+  counter = @counter else return false
+  counter.count == failures_in(states, role_of)
+    and counter.was_healthy == (last_unexcused_role(states, role_of) == :healthy)
+    and (every state: State { counter.roles.role_of(state) == role_of(state) })
+    and every state: State {
+      states.has(state) == (state == @visit.state or @past.states.has(state))
     }
 }
