@@ -273,6 +273,26 @@ pub fn failures_of_history(
   Reliability(summary, state => listed_role(state, judged)).failures
 }
 
+// Take out the excused reports, and there's one failure for each healthy one that's followed by one
+// that's down. So however many excused visits are put in, and wherever, the count is the same.
+pub proof fn each_change_is_one_failure(states: [Int], roles: RoleLists) {
+  spec kept = states.filter(state => listed_role(state, roles) != :excused)
+
+  claim failures_in(states, state => listed_role(state, roles)) == changes_to_down(kept, roles)
+  claim last_unexcused_role(states, state => listed_role(state, roles))
+    == kept.last().map(state => listed_role(state, roles))
+
+  if states.size > 0 { each_change_is_one_failure(states[..states.size - 1], roles) }
+}
+
+// How often a healthy state is followed at once by one that's down.
+spec fn changes_to_down(states: [Int], roles: RoleLists) -> Int {
+  if states.size < 2 { return 0 }
+  is_change = listed_role(states[states.size - 2], roles) == :healthy
+    and listed_role(states[states.size - 1], roles) == :down
+  changes_to_down(states[..states.size - 1], roles) + Int(is_change)
+}
+
 proof fn only_reported_roles_matter(states: [Int], a: RoleLists, b: RoleLists) {
   spec agree = every state in states { listed_role(state, a) == listed_role(state, b) }
 
