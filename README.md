@@ -59,7 +59,7 @@ memory only grows with the entities, and the different states and moves that eac
 | `Reliability(summary, role_of)` | Gives `availability()`, `mean_time_between_failures()` and what they come from. |
 
 `new` keeps its `role_of`, so that has to be a named function or a table, or a call such as
-`role_in(_, settings)`. `Reliability` takes a closure too.
+`role_in(_, settings)`. `Reliability` takes a name or a closure.
 
 Times come back as an `Elapsed`, which is exact to the microsecond, even for a fleet whose total is
 too long for a Duration. It prints as `1h 30m`, and has `float_hours()`, `float_seconds()` and
@@ -135,6 +135,16 @@ For reliability:
 - The mean time between failures is healthy time divided by the failures alone, rounded down to a
   microsecond, and is none exactly when there were no failures or there's no count.
 
+For failures:
+
+- For any history of reports to a Timeline that was given roles, there's a count exactly when it's
+  judged with the same roles for the states that were reported. That count is right for those roles,
+  as a failure is defined above. A Tracker counts each entity as a Timeline with its roles would.
+- The count doesn't depend on the times or the lifetime, so no silence changes it. Nor do excused
+  reports: with those taken out, it's the number of healthy reports that are followed by a down one.
+- After `add`, a pool has a count for some roles exactly when both its parts do, and it's their sum.
+  A tracker's `total` has the sum of its entities' counts, and is counted with the tracker's roles.
+
 ### Where the proofs stop
 
 They're checked for entities and states of Int, and for roles that are given by lists of states. The
@@ -148,6 +158,8 @@ These are only tested:
 - that rounding keeps availability from 0 to 1, and gives exactly 1 if there was no down time
 - the order of `summary.states`, and of next states that tie
 - printing and converting an `Elapsed`
-- that reading every figure isn't quadratic in the states, the entities or the reports
+- that a Timeline that was given no roles has no count of failures
+- that reporting, and reading every figure, aren't quadratic in the states, the entities or the
+  reports
 
 That a lifetime is above zero is checked at run time.

@@ -270,7 +270,31 @@ pub fn failures_of_history(
       == if states.has(state) { some(listed_role(state, counted)) } else { none }
   }
 
-  Reliability(summary, state => listed_role(state, judged)).failures
+  failures_of(summary, judged)
+}
+
+pub data PoolFailures { a: Int?, b: Int?, pool: Int? }
+
+// Whatever roles two summaries were counted with, their pool has a count exactly if both do, and
+// it's the sum of theirs.
+pub fn failures_of_pool(a: Summary<Int>, b: Summary<Int>, judged: RoleLists) -> PoolFailures {
+  claim if result.a is some(first) and result.b is some(second) {
+    result.pool is some(count) and count == first + second
+  } else {
+    result.pool is none
+  }
+
+  var pool = a
+  pool.add(b)
+  PoolFailures {
+    a: failures_of(a, judged),
+    b: failures_of(b, judged),
+    pool: failures_of(pool, judged),
+  }
+}
+
+fn failures_of(summary: Summary<Int>, roles: RoleLists) -> Int? {
+  Reliability(summary, state => listed_role(state, roles)).failures
 }
 
 // Take out the excused reports, and there's one failure for each healthy one that's followed by one

@@ -65,6 +65,11 @@ internal fn FailureCount.agrees_with(self, other: FailureCount<State>) -> Bool {
 internal fn FailureCount.add(edit self, other: FailureCount<State>) {
   proved require @agrees_with(other)
 
+  claim @count == old @count + other.count
+  claim every state: State {
+    @roles.get(state) == (other.roles.get(state) else (old self).roles.get(state))
+  }
+
   @count += other.count
   for state, role in other.roles { @roles[state] = role }
 }

@@ -103,10 +103,29 @@ pub fn Summary.next_states(self, from: State) -> List<NextState<State>> {
 pub fn Summary.add(edit self, other: Summary<State>) {
   claim @span == old @span + other.span and @unknown == old @unknown + other.unknown
   claim every state: State { @of(state).is_pool_of((old self).of(state), other.of(state)) }
+  claim every state: State {
+    @states.has(state) == ((old self).states.has(state) or other.states.has(state))
+  }
+
   claim every from: State {
     every to: State {
       @move_count(from, to) == (old self).move_count(from, to) + other.move_count(from, to)
     }
+  }
+
+  // The failures add up, unless one has no count or they were counted with different roles.
+  spec agree = every state: State {
+    role = (old self).counted_role(state)
+    role is none or other.counted_role(state) is none or role == other.counted_role(state)
+  }
+
+  claim (@failures is not none)
+    == (old @failures is not none and other.failures is not none and agree)
+  claim if @failures is not none {
+    @counted_failures() == (old self).counted_failures() + other.counted_failures()
+      and every state: State {
+        @counted_role(state) == (other.counted_role(state) else (old self).counted_role(state))
+      }
   }
 
   for index in 0..other.states.size {
@@ -189,5 +208,7 @@ internal fn Summary.add_moves(edit self, from: State, to: State, count: Int) {
 
 // The role that a state had when the failures were counted, if they were and it was reported.
 pub spec fn Summary.counted_role(self, state: State) -> Role? { (try @failures).roles.get(state) }
+
+internal spec fn Summary.counted_failures(self) -> Int { @failures?.count else 0 }
 
 spec fn total_time(states: [StateTotals]) -> Int { states.sum(totals => totals.exact_time()) }

@@ -151,13 +151,18 @@ pub fn Timeline.summary(self, at: Moment) -> Summary<State> fails OutOfOrder {
     every state: State { result.of(state).complete == @past.of(state).complete }
   }
 
+  claim if succeeds {
+    every state: State {
+      result.states.has(state) == (state == @visit.state or @past.states.has(state))
+    }
+  }
+
   // The count comes with the role of each state that was reported, and of no others.
   claim if succeeds { result.failures?.count == @counter?.count }
   claim if succeeds and @counter is some(counter) {
     every state: State {
-      is_reported = state == @visit.state or @past.states.has(state)
       result.counted_role(state)
-        == if is_reported { some(counter.roles.role_of(state)) } else { none }
+        == if result.states.has(state) { some(counter.roles.role_of(state)) } else { none }
     }
   }
 

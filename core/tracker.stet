@@ -96,6 +96,7 @@ pub fn Tracker.total(self, at: Moment) -> Summary<State> fails OutOfOrder {
   }
 
   claim if succeeds { is_total_of(result, @timelines.values(), at) }
+  claim if succeeds { @has_pooled_failures(result, @timelines.values(), at) }
 
   // The failure has the latest report of all, so that a caller can ask again for that moment.
   if @latest_report() is some(latest_report) and at < latest_report {
@@ -105,6 +106,7 @@ pub fn Tracker.total(self, at: Moment) -> Summary<State> fails OutOfOrder {
   var total = Summary<State>.new()
   for index in 0..@timelines.size {
     invariant is_total_of(total, @timelines.values()[..index], at)
+    invariant @has_pooled_failures(total, @timelines.values()[..index], at)
 
     total.add(@timelines.value_at(index).summary(at))
   }
@@ -180,6 +182,22 @@ spec fn is_total_of<State: Key + Copy + Owned>(
   }
 
   has_times and has_moves and has_visits
+}
+
+// Whether `total` has the sum of the timelines' failures, counted with the tracker's roles.
+spec fn Tracker.has_pooled_failures(
+  self,
+  total: Summary<State>,
+  timelines: [Timeline<State>],
+  at: Moment,
+) -> Bool {
+  roles = @roles else return timelines.is_empty() == (total.failures is not none)
+  total.failures is some(failures)
+    and failures.count == sum_over(timelines, at, own => own.counted_failures())
+    and every state: State {
+      total.counted_role(state)
+        == if total.states.has(state) { some(roles.role_of(state)) } else { none }
+    }
 }
 
 spec fn sum_over<State: Key + Copy + Owned>(
