@@ -1,19 +1,7 @@
 # Notes
 
 ## Open questions
-- **Should a late report be worked in?** Here a report that's older than its entity's latest is
-  refused, since only totals are kept. So one dated far in the future blocks its entity's reports
-  and summaries until then, and **the whole tracker's total** too. The only way out is to remove the
-  entity, which loses its history. The alternatives are to keep recent reports so that one can be
-  withdrawn, or to pass the present time with each report and refuse one that's beyond it.
-- **Does a longest stay have to be seen whole?** SPEC.md only keeps such visits out of averages.
-  Here the longest stay includes them, so that an outage that is still going on isn't hidden.
-- **Does "any type" include floats?** Here a state has to be able to be a Map's key, which leaves
-  out floats, Maps, Sets and records that hold them. Allowing them would mean searching the states
-  one by one for each report.
-- **Should a tracker outlive its program?** Here it can't be saved, so after a restart the user has
-  to feed in all the reports again. The alternative is a saved format, which later versions would
-  have to keep reading.
+None.
 
 ## Rules that must always hold
 1. For each entity, time in all states plus unknown time equals the observed span exactly.
@@ -30,6 +18,12 @@
 ## Other rules
 - A summary closes nothing. A report may still be dated before it, and so fill in time that it
   showed as unknown.
+- A report that's older than its entity's latest is refused. Checking for one from the future is the
+  caller's job, since the package reads no clock.
+- The longest stay includes visits that weren't seen whole.
+- A state has to be able to be a Map's key, which leaves out floats, Maps, Sets and records that hold
+  them.
+- A tracker can't be saved, so after a restart the user has to feed in all the reports again.
 - Averages are rounded down to a microsecond.
 - Next states with the same count are listed in the order that the summary first met them. A total
   meets the entities in the order of `tracker.timelines`, where the last takes the place of one
