@@ -264,13 +264,7 @@ pub fn failures_of_history(
   }
 
   proof only_reported_roles_matter(states, counted, judged)
-  summary = timeline.summary(now)
-  prove every state: Int {
-    summary.counted_role(state)
-      == if states.has(state) { some(listed_role(state, counted)) } else { none }
-  }
-
-  failures_of(summary, judged)
+  failures_of(timeline.summary(now), judged)
 }
 
 pub data PoolFailures { a: Int?, b: Int?, pool: Int? }
