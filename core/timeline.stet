@@ -42,20 +42,21 @@ pub fn Timeline.new(
   expires_after: Lifetime?,
   take role_of: (fn(State) -> Role)? = none,
 ) -> Timeline<State> {
+  claim result.first_report == at and result.latest_report == at
+  claim result.expires_after == expires_after
+  claim result.visit == Visit { state, since: at, start_was_seen: false }
+  claim result.past.states.is_empty() and result.past.moves.is_empty()
+
   Timeline.with_shared_roles(state, at, expires_after, share_roles(role_of))
 }
 
+// The same as `new`, for a tracker, whose timelines all share its roles.
 internal fn Timeline.with_shared_roles(
   state: State,
   at: Moment,
   expires_after: Lifetime?,
   roles: Frozen<Roles<State>>?,
 ) -> Timeline<State> {
-  claim result.first_report == at and result.latest_report == at
-  claim result.expires_after == expires_after
-  claim result.visit == Visit { state, since: at, start_was_seen: false }
-  claim result.past.states.is_empty() and result.past.moves.is_empty()
-
   var counter = roles.map(shared => FailureCounter { roles: shared })
   if edit counter is some(started) { started.report(state) }
 
