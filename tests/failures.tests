@@ -186,3 +186,10 @@ test "a pool keeps its count until two entities have different roles for a state
   expect Reliability(pool, role_of).failures is none
   expect Reliability(pool, off_is_healthy).failures is none
 }
+
+test "summaries of the same reports are equal unless their reported states had different roles" {
+  expect breakdown(:service, role_of) == breakdown(:service, off_is_healthy)
+  expect breakdown(:off, role_of) != breakdown(:off, off_is_healthy)
+  expect breakdown(:off, role_of) != breakdown(:off, none)
+  expect breakdown(:off, none) == breakdown(:off, none)
+}
