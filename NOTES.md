@@ -21,8 +21,8 @@ None.
 - A report that's older than its entity's latest is refused. Checking for one from the future is the
   caller's job, since the package reads no clock.
 - The longest stay includes visits that weren't seen whole.
-- A state has to be able to be a Map's key, which leaves out floats, Maps, Sets and records that hold
-  them.
+- A state has to be able to be a Map's key, which leaves out floats, Maps, Sets and records that
+  hold them.
 - A tracker can't be saved, so after a restart the user has to feed in all the reports again.
 - Averages are rounded down to a microsecond.
 - Next states with the same count are listed in the order that the summary first met them. A total

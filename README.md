@@ -88,11 +88,11 @@ too long for a Duration. It prints as `1h 30m`, and has `float_hours()`, `float_
 - **`down_after_excused`** counts the moves from excused to down, and **`found_down`** the visits
   that were down at a first report or after a silence. Both can include failures, so don't add them
   to `failures`.
-- **Other roles.** Any summary can be judged with any roles, for every figure but the failures. Those
-  are counted as the reports come in, with the roles given to `new`. So `reliability.failures` is
-  none, and there's no mean, if an entity in the summary was given no roles, or if a state that it
-  reported now has another role. That goes for each entity in a pool. Roles may differ for states
-  that it never reported. A count of zero means that there were no failures.
+- **Other roles.** Any summary can be judged with any roles, for every figure but the failures.
+  Those are counted as the reports come in, with the roles given to `new`. So `reliability.failures`
+  is none, and there's no mean, if any entity in the summary or the pool was given no roles, or if a
+  state that it reported now has another role. Roles may differ for states that it never reported.
+  A count of zero means that there were no failures.
 
 ## What's proved
 
@@ -127,8 +127,8 @@ For any summary:
 
 For reliability:
 
-- Each state's time goes to the role that you gave it. `down_after_excused` is the moves from excused
-  to down, and `found_down` is the visits to states that are down, less the moves into them.
+- Each state's time goes to the role that you gave it. `down_after_excused` is the moves from
+  excused to down, and `found_down` is the visits to states that are down, less the moves into them.
 - Availability is healthy time divided, as floats, by healthy plus down time, and is none exactly
   when there was neither. Two summaries that only differ in excused and unknown time have the same
   availability.
