@@ -14,6 +14,15 @@ None.
    anywhere between an entity's reports never changes its count.
 8. A count of failures that's given is right for the roles that it's given for.
 9. No reports are kept, and a report takes no longer as the history or the number of states grows.
+10. In each period, an entity's time in all states plus unknown time equals exactly the part of its
+    observed span that lies in that period.
+11. While all of an entity's periods are on offer, pooling them gives its overall figures.
+12. Once an entity has reported later than a period's end, its figures for that period, under the
+    roles first given, never change while they're on offer.
+13. A boundary neither starts nor ends a visit, and choosing periods changes no overall figure.
+14. Memory may grow with the number of periods to keep, but not with the history. A report may take
+    time for the periods that it crosses, up to that number, and otherwise takes no longer as that
+    number grows.
 
 ## Other rules
 - A summary closes nothing. A report may still be dated before it, and so fill in time that it
@@ -33,3 +42,13 @@ None.
 - A summary of no entities has zero failures under any roles, and leaves a pool's count alone.
 - Summaries are only equal if their failures were counted with the same roles, for the states that
   were reported, or if neither has a count.
+- A question about a period is checked for order first, and then for whether the period is on offer.
+  Only after that is the answer none for an entity that never reported.
+- Listing the periods on offer is refused as out of order just as a summary is, or for a tracker, as
+  a total is. The list includes periods from before the first report.
+- With no periods chosen, none is on offer.
+- An empty list of boundaries makes one period, which covers all time.
+- An entity's period from before its first report is the same as a summary of no entities. So it has
+  zero failures, even if the entity was given no roles.
+- Under other roles, a period has a count of failures if they agree on each state that the entity
+  had reported before that period's end.
