@@ -5,16 +5,20 @@ pub module
 
 import ./core/elapsed
 import ./core/failures
+import ./core/periods
 import ./core/reliability
 import ./core/summary
 import ./core/timeline
 import ./core/tracker
 import ./core/visits
 
+pub type BadPeriods = periods.BadPeriods
 pub type Elapsed = elapsed.Elapsed
 pub type Lifetime = timeline.Lifetime
 pub type NextState<State> = summary.NextState<State>
 pub type OutOfOrder = timeline.OutOfOrder
+pub type Period = periods.Period
+pub type Periods = periods.Periods
 pub type Reliability = reliability.Reliability
 pub type Role = failures.Role
 pub type StateTotals = visits.StateTotals

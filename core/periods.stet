@@ -1,0 +1,81 @@
+// How time is divided into shifts, days or months, and which of those are on offer.
+
+const earliest_moment = Moment.epoch() - (1 << 59) * 1us
+
+// It includes its start, and not its end. Either is none if the period has no limit on that side.
+pub data Period { start: Moment?, end: Moment? }
+
+// A moment to name the period by, even if it has no start.
+pub fn Period.first_moment(self) -> Moment { @start else earliest_moment }
+
+pub fn Period.has(self, moment: Moment) -> Bool {
+  @first_moment() <= moment and not (@end is some(end) and end <= moment)
+}
+
+pub type BadPeriods = length_not_above_zero | boundaries_not_rising | keep_below_one
+
+pub BadPeriods is Shown {
+  fn text(self) -> Text {
+    match self {
+      :length_not_above_zero => "a period's length has to be above zero"
+      :boundaries_not_rising => "each boundary has to be later than the one before"
+      :keep_below_one => "at least one period has to be kept"
+    }
+  }
+}
+
+// A list is shared as a Frozen, so that it isn't copied for each entity.
+type Boundaries = repeating(Duration, Moment) | listed(Frozen<List<Moment>>)
+
+// The periods are numbered in order of time. Only the differences between numbers mean anything.
+pub type Periods { boundaries: Boundaries, pub readonly keep: Int }
+
+// Periods of one length, in both directions from `start`. The latest `keep` are on offer.
+pub fn Periods.repeating(length: Duration, start: Moment, keep: Int) -> Periods fails BadPeriods {
+  if length <= 0s { fail :length_not_above_zero }
+  if keep < 1 { fail :keep_below_one }
+  Periods { boundaries: :repeating(length, start), keep }
+}
+
+// A period between each boundary and the next, one before the first, and one after the last.
+pub fn Periods.between(boundaries: [Moment], keep: Int) -> Periods fails BadPeriods {
+  if any index in 1..boundaries.size { boundaries[index] <= boundaries[index - 1] } {
+    fail :boundaries_not_rising
+  }
+
+  if keep < 1 { fail :keep_below_one }
+  Periods { boundaries: :listed(Frozen.of(copy boundaries)), keep }
+}
+
+// The number of the period that holds a moment.
+internal fn Periods.number_of(self, moment: Moment) -> Int {
+  match @boundaries {
+    :repeating(length, start) => (moment - start).micros().floor_div(length.micros())
+    :listed(boundaries) => boundaries.partition_point(boundary => boundary <= moment)
+  }
+}
+
+internal fn Periods.numbered(self, number: Int) -> Period {
+  Period { start: @start_of(number), end: @start_of(number + 1) }
+}
+
+// This works in microseconds, since arithmetic on Moments is clamped at the ends of their range.
+fn Periods.start_of(self, number: Int) -> Moment? {
+  match @boundaries {
+    :repeating(length, start) =>
+      Moment.checked_from_micros(start.micros() + number * length.micros())
+    :listed(boundaries) => boundaries.get(number - 1)
+  }
+}
+
+// The period that holds `at`, and those before it that are kept, oldest first.
+internal fn Periods.on_offer(self, at: Moment) -> List<Period> {
+  latest = @number_of(at)
+  count = min(@keep, latest - @number_of(earliest_moment) + 1)
+  List.filled_by(count, index => @numbered(latest - count + 1 + index))
+}
+
+// Whether the period that holds `during` is one of those.
+internal fn Periods.is_on_offer(self, during: Moment, at: Moment) -> Bool {
+  0 <= @number_of(at) - @number_of(during) < @keep
+}
