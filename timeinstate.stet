@@ -13,6 +13,7 @@ import ./core/tracker
 import ./core/visits
 
 pub type BadPeriods = periods.BadPeriods
+pub type Crossing = visits.Crossing
 pub type Elapsed = elapsed.Elapsed
 pub type Lifetime = timeline.Lifetime
 pub type NextState<State> = summary.NextState<State>

@@ -12,6 +12,14 @@ pub fn Period.has(self, moment: Moment) -> Bool {
   @first_moment() <= moment and not (@end is some(end) and end <= moment)
 }
 
+// How much of the time from `from` to `to` lies in the period.
+internal fn Period.overlap(self, from: Moment, to: Moment) -> Duration {
+  max(@cut_off(to) - max(from, @first_moment()), 0s)
+}
+
+// The moment itself, or the period's end if that comes first.
+internal fn Period.cut_off(self, moment: Moment) -> Moment { min(moment, @end else moment) }
+
 pub type BadPeriods = length_not_above_zero | boundaries_not_rising | keep_below_one
 
 pub BadPeriods is Shown {

@@ -11,26 +11,51 @@ internal type VisitKind =
 // Some visits of one kind. Their lengths only include the time that was seen.
 pub data Visits { count: Int = 0, time: Elapsed = 0, longest: Elapsed = 0 }
 
+// A visit that crosses a boundary is in the `Visits` of just one period, the last where it had
+// time. This corrects each period's figures for that. It's all zero for a whole history.
+pub data Crossing {
+  // The visits that began here and went on, less those that ended here and began earlier.
+  count: Int = 0,
+
+  // The time here of the visits that went on, less the earlier time of those that ended here.
+  time: Elapsed = 0,
+
+  // The longest that a visit had lasted when it went on, or zero if one that ended is as long.
+  longest: Elapsed = 0,
+}
+
 pub data StateTotals {
   complete: Visits = Visits {},
   partial: Visits = Visits {},
   ongoing: Visits = Visits {},
+  crossing: Crossing = Crossing {},
 }
 
 // All the time that was seen in the state, in visits of every kind.
 pub fn StateTotals.time(self) -> Elapsed {
   claim i128(result) == @exact_time()
 
-  @complete.time + @partial.time + @ongoing.time
+  @complete.time + @partial.time + @ongoing.time + @crossing.time
 }
 
-pub fn StateTotals.visit_count(self) -> Int { @complete.count + @partial.count + @ongoing.count }
+// A visit is counted in the period where it began.
+pub fn StateTotals.visit_count(self) -> Int {
+  @complete.count + @partial.count + @ongoing.count + @crossing.count
+}
 
 // The longest unbroken time that was seen in the state, in a visit of any kind.
 pub fn StateTotals.longest_stay(self) -> Elapsed {
   claim every kind: VisitKind { @of_kind(kind).longest <= result }
-  claim result == @complete.longest or result == @partial.longest or result == @ongoing.longest
+  claim @crossing.longest <= result
+  claim result == @crossing.longest
+    or result == @complete.longest
+    or result == @partial.longest
+    or result == @ongoing.longest
 
+  max(@longest_of_kinds(), @crossing.longest)
+}
+
+fn StateTotals.longest_of_kinds(self) -> Elapsed {
   max(@complete.longest, max(@partial.longest, @ongoing.longest))
 }
 
@@ -55,6 +80,12 @@ internal fn StateTotals.add(edit self, other: StateTotals) {
   @complete.add(other.complete)
   @partial.add(other.partial)
   @ongoing.add(other.ongoing)
+  @crossing.count += other.crossing.count
+  @crossing.time += other.crossing.time
+
+  // Dropping a stay that's no longer the longest makes a pool of all the periods equal the whole.
+  longest = max(@crossing.longest, other.crossing.longest)
+  @crossing.longest = if longest > @longest_of_kinds() { longest } else { 0 }
 }
 
 fn Visits.add(edit self, other: Visits) {
@@ -65,7 +96,7 @@ fn Visits.add(edit self, other: Visits) {
 
 // The same as `time`, for claims, where it can't overflow.
 pub spec fn StateTotals.exact_time(self) -> Int {
-  i128(@complete.time) + i128(@partial.time) + i128(@ongoing.time)
+  i128(@complete.time) + i128(@partial.time) + i128(@ongoing.time) + i128(@crossing.time)
 }
 
 internal spec fn StateTotals.of_kind(self, kind: VisitKind) -> Visits {
