@@ -17,6 +17,7 @@ pub type Crossing = visits.Crossing
 pub type Elapsed = elapsed.Elapsed
 pub type Lifetime = timeline.Lifetime
 pub type NextState<State> = summary.NextState<State>
+pub type NotOnOffer = periods.NotOnOffer
 pub type OutOfOrder = timeline.OutOfOrder
 pub type Period = periods.Period
 pub type Periods = periods.Periods

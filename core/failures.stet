@@ -25,7 +25,9 @@ internal data FailureCounter<State: Key + Copy + Owned> {
   was_healthy: Bool = false,
 }
 
-internal fn FailureCounter.report(edit self, state: State) {
+// Returns whether the report showed a failure.
+internal fn FailureCounter.report(edit self, state: State) -> ignorable Bool {
+  before = @count
   match @roles.role_of(state) {
     :healthy => @was_healthy = true
     :excused => {}
@@ -34,6 +36,8 @@ internal fn FailureCounter.report(edit self, state: State) {
       @was_healthy = false
     }
   }
+
+  @count > before
 }
 
 // The count so far. `states` has to have each state that was reported.

@@ -32,6 +32,13 @@ pub BadPeriods is Shown {
   }
 }
 
+// The period that holds `during` hasn't begun as of `at`, or isn't kept.
+pub data NotOnOffer { during: Moment, at: Moment }
+
+pub NotOnOffer is Shown {
+  fn text(self) -> Text { "the period that holds {@during} isn't on offer as of {@at}" }
+}
+
 // A list is shared as a Frozen, so that it isn't copied for each entity.
 type Boundaries = repeating(Duration, Moment) | listed(Frozen<List<Moment>>)
 

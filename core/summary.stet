@@ -1,18 +1,22 @@
-// Where the time went, for one entity or for several together.
+// Where the time went, for one entity or for several together, in a whole history or in some
+// periods.
 
 import ./elapsed { Elapsed }
 import ./failures { FailureCount, FailureCounter, Role }
+import ./periods { Period }
+import ./stay { Stay }
 import ./visits { StateTotals, VisitKind }
 
 pub type Summary<State: Key + Copy + Owned> {
-  // The observed span, from the first report to the moment of the summary. For several entities,
-  // it's the sum of their spans.
+  // The observed span, from the first report to the moment of the summary, or the part of that
+  // which lies in a period. For a pool, it's the sum of their spans.
   pub readonly span: Elapsed,
 
   // The part of the span that no report covers.
   pub readonly unknown: Elapsed,
 
-  // Each state that was reported, in the order that they were first seen.
+  // Each state that was reported, in the order that they were first seen. A period has the states
+  // that had time in it, or a visit that began in it.
   pub readonly states: Map<State, StateTotals>,
 
   // How often each move was seen, by `(from, to)`. A change across a silence isn't a move, since
@@ -98,8 +102,8 @@ pub fn Summary.next_states(self, from: State) -> List<NextState<State>> {
   next
 }
 
-// Pools another entity's summary with this one. Don't add two of the same entity, since each covers
-// all of its time so far.
+// Pools another entity's or another period's summary with this one. Don't add two that cover the
+// same time of the same entity.
 pub fn Summary.add(edit self, other: Summary<State>) {
   claim @span == old @span + other.span and @unknown == old @unknown + other.unknown
   claim every state: State { @of(state).is_pool_of((old self).of(state), other.of(state)) }
@@ -170,9 +174,8 @@ internal fn Summary.failures_under(self, role_of: pure fn(State) -> Role) -> Int
   (try @failures).under(role_of)
 }
 
-// Call this once all of the entity's visits have been added.
-internal fn Summary.set_failures(edit self, counter: FailureCounter<State>?) {
-  @failures = counter?.total(@states.keys())
+internal fn Summary.set_failures(edit self, take failures: FailureCount<State>?) {
+  @failures = failures
 }
 
 internal fn Summary.add_visit(edit self, state: State, kind: VisitKind, length: Elapsed) {
@@ -183,6 +186,17 @@ internal fn Summary.add_visit(edit self, state: State, kind: VisitKind, length: 
 
   @states.get_or_insert(state, StateTotals {}).add_visit(kind, length)
   @span += length
+}
+
+// Adds the part of a visit, and of the silence after it, that lies in a period.
+internal fn Summary.add_part(edit self, state: State, stay: Stay, period: Period) {
+  if stay.totals_in(period) is some(totals) { @add_totals(state, totals) }
+  @add_unknown(stay.silence_in(period))
+}
+
+internal fn Summary.add_totals(edit self, state: State, totals: StateTotals) {
+  @states.get_or_insert(state, StateTotals {}).add(totals)
+  @span += totals.time()
 }
 
 internal fn Summary.add_unknown(edit self, length: Elapsed) {

@@ -2,6 +2,9 @@
 
 import ./elapsed { Elapsed }
 import ./failures { FailureCounter, Role, Roles, failures_in, last_unexcused_role, share_roles }
+import ./ledger { Change, Ledger }
+import ./periods { NotOnOffer, Period, Periods }
+import ./stay { Stay }
 import ./summary { Summary }
 import ./visits { VisitKind }
 
@@ -29,25 +32,30 @@ pub type Timeline<State: Key + Copy + Owned> {
 
   // This is none if no roles were given.
   internal readonly counter: FailureCounter<State>?,
+
+  // This is none if no periods were chosen, and the box keeps it from taking up room then.
+  ledger: Box<Ledger<State>>?,
 }
   claim @first_report <= @visit.since <= @latest_report
   claim @past.span == Elapsed.from(@visit.since - @first_report)
 
 // Begins with an entity's first report. Nobody saw that visit start. If `expires_after` is none,
 // each report holds until the next, which suits a source that only reports changes. Failures are
-// only counted if it's given `role_of`.
+// only counted if it's given `role_of`, and there are only figures by period if it's given
+// `periods`.
 pub fn Timeline.new(
   state: State,
   at: Moment,
   expires_after: Lifetime?,
   take role_of: (fn(State) -> Role)? = none,
+  periods: Periods? = none,
 ) -> Timeline<State> {
   claim result.first_report == at and result.latest_report == at
   claim result.expires_after == expires_after
   claim result.visit == Visit { state, since: at, start_was_seen: false }
   claim result.past.states.is_empty() and result.past.moves.is_empty()
 
-  Timeline.with_shared_roles(state, at, expires_after, share_roles(role_of))
+  Timeline.with_shared_roles(state, at, expires_after, share_roles(role_of), periods)
 }
 
 // The same as `new`, for a tracker, whose timelines all share its roles.
@@ -56,6 +64,7 @@ internal fn Timeline.with_shared_roles(
   at: Moment,
   expires_after: Lifetime?,
   roles: Frozen<Roles<State>>?,
+  periods: Periods?,
 ) -> Timeline<State> {
   var counter = roles.map(shared => FailureCounter { roles: shared })
   if edit counter is some(started) { started.report(state) }
@@ -67,6 +76,7 @@ internal fn Timeline.with_shared_roles(
     visit: Visit { state, since: at, start_was_seen: false },
     past: Summary.new(),
     counter,
+    ledger: periods.map(chosen => Box.of(Ledger<State>.new(chosen, at))),
   }
 }
 
@@ -117,18 +127,27 @@ pub fn Timeline.report(edit self, state: State, at: Moment) fails OutOfOrder {
 
   @check_order(at)
 
-  if @expiry_before(at) is some(expiry) {
-    @past.add_visit(@visit.state, :partial, Elapsed.from(expiry - @visit.since))
-    @past.add_unknown(Elapsed.from(at - expiry))
-    @visit = Visit { state, since: at, start_was_seen: false }
-  } else if state != @visit.state {
-    kind: VisitKind = if @visit.start_was_seen { :complete } else { :partial }
-    @past.add_visit(@visit.state, kind, Elapsed.from(at - @visit.since))
-    @past.add_moves(@visit.state, state, 1)
-    @visit = Visit { state, since: at, start_was_seen: true }
+  is_failure = if edit @counter is some(counter) { counter.report(state) } else { false }
+  var stay = @stay_until(at)
+  is_in_time = stay.kind == :ongoing
+  if not is_in_time or state != @visit.state {
+    stay.kind = if is_in_time and @visit.start_was_seen { :complete } else { :partial }
+    @past.add_visit(@visit.state, stay.kind, stay.length())
+    if is_in_time {
+      @past.add_moves(@visit.state, state, 1)
+    } else {
+      @past.add_unknown(stay.silence())
+    }
+
+    if edit @ledger is some(ledger) {
+      states_reported = @past.states.size + Int(not @past.states.has(state))
+      change = Change { ended: stay, is_move: is_in_time, is_failure, states_reported }
+      ledger.record(@visit.state, state, change)
+    }
+
+    @visit = Visit { state, since: at, start_was_seen: is_in_time }
   }
 
-  if edit @counter is some(counter) { counter.report(state) }
   @latest_report = at
 }
 
@@ -169,16 +188,57 @@ pub fn Timeline.summary(self, at: Moment) -> Summary<State> fails OutOfOrder {
 
   @check_order(at)
 
+  stay = @stay_until(at)
   var summary = @past
-  if @expiry_before(at) is some(expiry) {
-    summary.add_visit(@visit.state, :partial, Elapsed.from(expiry - @visit.since))
-    summary.add_unknown(Elapsed.from(at - expiry))
-  } else {
-    summary.add_visit(@visit.state, :ongoing, Elapsed.from(at - @visit.since))
-  }
-
-  summary.set_failures(@counter)
+  summary.add_visit(@visit.state, stay.kind, stay.length())
+  summary.add_unknown(stay.silence())
+  summary.set_failures(@counter?.total(summary.states.keys()))
   summary
+}
+
+// The period that holds `at`, and those before it that are kept, oldest first.
+pub fn Timeline.periods_on_offer(self, at: Moment) -> List<Period> fails OutOfOrder {
+  @check_order(at)
+  @ledger?.periods.on_offer(at) else []
+}
+
+// Sums up the period that holds `during`, as of `at`. Like `summary`, it closes nothing.
+pub fn Timeline.period_summary(self, during: Moment, at: Moment) -> Summary<State>
+    fails OutOfOrder | NotOnOffer {
+  @check_order(at)
+  ledger = @ledger else fail NotOnOffer { during, at }
+  if not ledger.periods.is_on_offer(during, at) { fail NotOnOffer { during, at } }
+
+  number = ledger.periods.number_of(during)
+  page = ledger.last_page_by(number) else return Summary.new()
+  var summary = ledger.summary(number, @visit.state, @stay_until(at))
+
+  // Whether a report is a failure depends on those before the period too. So the count comes with
+  // the role of every state that had been reported, and not just of the period's own.
+  count = if page.number == number { page.failures } else { 0 }
+  summary.set_failures(@counter.map(counter => {
+    FailureCounter { ..counter, count }.total(@first_states(page.states_reported))
+  }))
+
+  summary
+}
+
+// The first few different states that were reported.
+fn Timeline.first_states(self, count: Size) -> List<State> {
+  List.filled_by(count, index => {
+    if index < @past.states.size { @past.states.key_at(index) } else { @visit.state }
+  })
+}
+
+// The latest visit, as it stands at `at` if there's no other report.
+fn Timeline.stay_until(self, at: Moment) -> Stay {
+  expiry = @expiry_before(at)
+  Stay {
+    kind: if expiry is none { :ongoing } else { :partial },
+    since: @visit.since,
+    seen_until: expiry else at,
+    until: at,
+  }
 }
 
 // When the latest report expired, if that was before `at`. It still holds at the very end of its

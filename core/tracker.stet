@@ -65,7 +65,7 @@ pub fn Tracker.report(edit self, entity: Entity, state: State, at: Moment) fails
   if edit @timelines.get(entity) is some(timeline) {
     timeline.report(state, at)
   } else {
-    @timelines[entity] = Timeline.with_shared_roles(state, at, @expires_after, @roles)
+    @timelines[entity] = Timeline.with_shared_roles(state, at, @expires_after, @roles, none)
   }
 }
 

@@ -68,7 +68,7 @@ pub fn StateTotals.mean_visit(self) -> Elapsed? {
 }
 
 internal fn StateTotals.add_visit(edit self, kind: VisitKind, length: Elapsed) {
-  visit = Visits { count: 1, time: length, longest: length }
+  visit = Visits.one(length)
   match kind {
     :complete => @complete.add(visit)
     :partial => @partial.add(visit)
@@ -88,7 +88,11 @@ internal fn StateTotals.add(edit self, other: StateTotals) {
   @crossing.longest = if longest > @longest_of_kinds() { longest } else { 0 }
 }
 
-fn Visits.add(edit self, other: Visits) {
+internal fn Visits.one(length: Elapsed) -> Visits {
+  Visits { count: 1, time: length, longest: length }
+}
+
+internal fn Visits.add(edit self, other: Visits) {
   @count += other.count
   @time += other.time
   @longest = max(@longest, other.longest)

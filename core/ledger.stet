@@ -1,0 +1,121 @@
+// One entity's figures for its latest periods.
+//
+// There's only a page for a period in which a visit began. Any other period lies within one visit
+// and the silence after it, so it's worked out from those when it's asked for. That's why a report
+// takes no longer for crossing more boundaries.
+
+import ./elapsed { Elapsed }
+import ./periods { Period, Periods }
+import ./stay { Stay }
+import ./summary { Summary }
+import ./visits { StateTotals, Visits }
+
+// What was shown by a report that ended one visit and began another.
+internal data Change { ended: Stay, is_move: Bool, is_failure: Bool, states_reported: Size }
+
+// Pages are many, so they leave out the half of a StateTotals that they'd never use.
+data EndedVisits { complete: Visits = Visits {}, partial: Visits = Visits {} }
+
+// What happened from the start of a period's first visit to the start of its last.
+internal data Page<State: Key + Copy + Owned> {
+  number: Int,
+
+  // How many different states the entity had reported by then, in all its history.
+  states_reported: Size,
+
+  visits: Map<State, EndedVisits> = Map(),
+  unknown: Elapsed = 0,
+  moves: Map<(State, State), Int> = Map(),
+  failures: Int = 0,
+}
+
+// A page, with the last visit that began in its period. Neither will change again.
+data ClosedPage<State: Key + Copy + Owned> { page: Page<State>, state: State, stay: Stay }
+
+internal type Ledger<State: Key + Copy + Owned> {
+  internal readonly periods: Periods,
+
+  // The latest `periods.keep`, oldest first. With the open page that's one more than is on offer,
+  // for the visit that leads into the oldest period. The boxes keep the deque's spare room small.
+  closed: Deque<Box<ClosedPage<State>>>,
+
+  // The page of the period where the latest visit began, and that period.
+  open: Page<State>,
+  open_period: Period,
+}
+
+internal fn Ledger.new(periods: Periods, first_report: Moment) -> Ledger<State> {
+  number = periods.number_of(first_report)
+  Ledger {
+    periods,
+    closed: Deque(),
+    open: Page { number, states_reported: 1 },
+    open_period: periods.numbered(number),
+  }
+}
+
+internal fn Ledger.record(edit self, from: State, to: State, change: Change) {
+  if @open_period.has(change.ended.until) {
+    @open.add_stay(from, change.ended)
+  } else {
+    number = @periods.number_of(change.ended.until)
+    var page = replace(edit @open, Page { number, states_reported: change.states_reported })
+    page.visits.shrink_to_fit()
+    page.moves.shrink_to_fit()
+    if @closed.size == @periods.keep { @closed.pop_front() }
+    @closed.push_back(Box.of(ClosedPage { page, state: from, stay: change.ended }))
+    @open_period = @periods.numbered(number)
+  }
+
+  if change.is_move { @open.moves.increment((from, to)) }
+  if change.is_failure { @open.failures += 1 }
+  @open.states_reported = change.states_reported
+}
+
+// Sums up a period that's on offer, apart from its failures. `state` and `stay` are the latest
+// visit.
+internal fn Ledger.summary(self, number: Int, state: State, stay: Stay) -> Summary<State> {
+  period = @periods.numbered(number)
+  index = @closed_before(number)
+  var summary = Summary<State>.new()
+  if @closed.get(index - 1) is some(earlier) {
+    summary.add_part(earlier.state, earlier.stay, period)
+  }
+
+  if @closed.get(index) is some(own) and own.page.number == number {
+    own.page.add_to(edit summary)
+    summary.add_part(own.state, own.stay, period)
+  }
+
+  if @open.number == number { @open.add_to(edit summary) }
+  summary.add_part(state, stay, period)
+  summary
+}
+
+// A period's own page, or else the last one before it. For a period that's on offer, there's one
+// unless it ended before the first report.
+internal fn Ledger.last_page_by(self, number: Int) -> read Page<State>? {
+  if @open.number <= number { return @open }
+  (try @closed.get(@closed_before(number + 1) - 1)).page
+}
+
+// How many of the closed pages are for periods before this one.
+fn Ledger.closed_before(self, number: Int) -> Int {
+  @closed.size.partition_point(index => @closed[index].page.number < number)
+}
+
+fn Page.add_stay(edit self, state: State, stay: Stay) {
+  edit visits = @visits.get_or_insert(state, EndedVisits {})
+  edit group = if stay.kind == :complete { visits.complete } else { visits.partial }
+  group.add(Visits.one(stay.length()))
+  @unknown += stay.silence()
+}
+
+fn Page.add_to(self, edit summary: Summary<State>) {
+  for state, visits in @visits {
+    summary.add_totals(state, StateTotals { complete: visits.complete, partial: visits.partial })
+  }
+
+  summary.add_unknown(@unknown)
+  for (from, to), count in @moves { summary.add_moves(from, to, count) }
+}

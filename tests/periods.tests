@@ -1,0 +1,180 @@
+import timeinstate {
+  Lifetime, NotOnOffer, OutOfOrder, Period, Periods, Reliability, Role, StateTotals, Summary,
+  Timeline,
+}
+import ./helpers { minute, minutes }
+
+type Machine = running | off | broken
+
+table role_of(state: Machine) -> Role {
+  :running => :healthy
+  :off     => :excused
+  :broken  => :down
+}
+
+fn hours(keep: Int = 4) -> Periods { Periods.repeating(1h, start: minute(0), keep) }
+
+// Each report is a minute and a state.
+fn timeline_of(
+  periods: Periods?,
+  reports: [(Int, Machine)],
+  expires_after: Lifetime? = none,
+) -> Timeline<Machine> {
+  var timeline = Timeline.new(reports[0].1, minute(reports[0].0), expires_after, role_of, periods)
+  for (at, state) in reports[1..] { timeline.report(state, minute(at)) }
+  timeline
+}
+
+fn expect_minutes(
+  summary: Summary<Machine>,
+  running: Int = 0,
+  off: Int = 0,
+  broken: Int = 0,
+  unknown: Int = 0,
+) {
+  expect Machine.all.map(state => summary.of(state).time()) == [running, off, broken].map(minutes)
+  expect summary.unknown == minutes(unknown)
+  expect summary.span == minutes(running + off + broken + unknown)
+}
+
+// The visits to `running`, `off` and `broken`.
+fn visits(summary: Summary<Machine>) -> List<Int> {
+  Machine.all.map(state => summary.of(state).visit_count())
+}
+
+fn judged(summary: Summary<Machine>) -> Reliability { Reliability(summary, role_of) }
+
+test "half a shift of down time shows, after 90 days of running" {
+  t = 90 * 24 * 60
+  shifts = Periods.repeating(8h, start: minute(0), keep: 3)
+  press = timeline_of(shifts, [
+    (0, :running),
+    (t + 60, :broken),
+    (t + 300, :running),
+    (t + 481, :running),
+  ])
+
+  now = minute(t + 481)
+  shift = press.period_summary(minute(t), now)
+  expect_minutes(shift, running: 240, broken: 240)
+  expect judged(shift).availability() == 0.5 and judged(shift).failures == 1
+  expect judged(shift).mean_time_between_failures() == minutes(240)
+  expect shift.of(:broken).mean_visit() == minutes(240)
+  expect shift.of(:running).visit_count() == 1 and shift.of(:running).mean_visit() is none
+  expect shift.of(:running).longest_stay() == minutes(t + 60)
+
+  before = press.period_summary(minute(t - 480), now)
+  expect_minutes(before, running: 480)
+  expect visits(before) == [0, 0, 0]
+  expect judged(before).availability() == 1.0 and judged(before).failures == 0
+
+  expect press.period_summary(minute(t + 480), now).span == minutes(1)
+  expect press.periods_on_offer(now)
+    == [t - 480, t, t + 480].map(start => Period { start: minute(start), end: minute(start + 480) })
+  expect press.summary(now).span == minutes(t + 481)
+
+  expect press.period_summary(minute(each(t - 960, t + 960)), now) fails NotOnOffer { .. }
+}
+
+test "a repair that crosses two boundaries is one visit" {
+  press = timeline_of(hours(), [(0, :running), (50, :broken), (130, :running), (180, :off)])
+  now = minute(200)
+
+  first = press.period_summary(minute(0), now)
+  expect_minutes(first, running: 50, broken: 10)
+  expect visits(first) == [1, 0, 1] and first.states.all((_, totals) => totals.mean_visit() is none)
+  expect first.moves.values() == [1] and judged(first).failures == 1
+  expect first.of(:broken).longest_stay() == minutes(10)
+
+  second = press.period_summary(minute(60), now)
+  expect_minutes(second, broken: 60)
+  expect visits(second) == [0, 0, 0] and second.moves.is_empty()
+  expect judged(second) == Reliability { down: minutes(60), failures: 0, found_down: 0 }
+  expect judged(second).availability() == 0.0
+  expect second.of(:broken).longest_stay() == minutes(70)
+
+  third = press.period_summary(minute(120), now)
+  expect_minutes(third, running: 50, broken: 10)
+  expect visits(third) == [1, 0, 0] and third.of(:running).mean_visit() == minutes(50)
+  expect third.of(:broken).mean_visit() == minutes(80)
+  expect third.of(:broken).longest_stay() == minutes(80)
+  expect third.moves.size == 1 and third.move_count(:broken, :running) == 1
+
+  fourth = press.period_summary(minute(180), now)
+  expect_minutes(fourth, off: 20)
+  expect fourth.moves.size == 1 and fourth.next_states(:running).map(next => next.state) == [:off]
+  expect fourth.of(:running) == StateTotals {}
+
+  var pool = first
+  pool.add(third)
+  expect_minutes(pool, running: 100, broken: 20)
+  expect judged(pool).failures == 1
+  expect pool.of(:broken).visit_count() == 1 and pool.of(:broken).mean_visit() == minutes(80)
+
+  pool.add(second)
+  pool.add(fourth)
+  expect pool == press.summary(now)
+}
+
+test "asking closes nothing, and a failure after a silence is in the period of its report" {
+  var press = timeline_of(hours(), [(40, :running)], expires_after: 30m)
+  expect_minutes(press.period_summary(minute(0), minute(100)), running: 20)
+  expect_minutes(press.period_summary(minute(60), minute(100)), running: 10, unknown: 30)
+
+  press.report(:running, minute(65))
+  press.report(:broken, minute(180))
+  now = minute(200)
+  expiring = press.period_summary(minute(60), now)
+  expect_minutes(expiring, running: 35, unknown: 25)
+  expect visits(expiring) == [0, 0, 0] and expiring.of(:running).longest_stay() == minutes(55)
+
+  silent = press.period_summary(minute(120), now)
+  expect_minutes(silent, unknown: 60)
+  expect judged(silent).availability() is none and judged(silent).failures == 0
+
+  latest = press.period_summary(minute(180), now)
+  expect_minutes(latest, broken: 20)
+  expect latest.moves.is_empty() and judged(latest).failures == 1 and judged(latest).found_down == 1
+
+  forgetful = timeline_of(hours(keep: 1), [(40, :running), (65, :running), (180, :broken)], 30m)
+  expect forgetful.period_summary(minute(180), now) == latest
+}
+
+test "days can be of uneven length" {
+  days = Periods.between([0, 1440, 2820].map(minute), keep: 10)
+  press = timeline_of(days, [(-30, :running), (2800, :broken), (2850, :running)])
+  now = minute(5000)
+  summaries = press.periods_on_offer(now).map(day => press.period_summary(day.first_moment(), now))
+  expect summaries.map(day => judged(day).failures) == [some(0), some(0), some(1), some(0)]
+  expect_minutes(summaries[0], running: 30)
+  expect_minutes(summaries[1], running: 1440)
+  expect_minutes(summaries[2], running: 1360, broken: 20)
+  expect_minutes(summaries[3], running: 2150, broken: 30)
+  expect summaries[3].of(:broken).mean_visit() == minutes(50)
+}
+
+test "a report that's a thousand years of seconds ahead is taken at once" {
+  seconds = Periods.repeating(1s, start: minute(0), keep: each(3, Int.max_value()))
+  press = timeline_of(seconds, [(0, :running), (365_000 * 24 * 60, :broken)])
+  now = press.latest_report
+  latest = press.period_summary(now, now)
+  expect latest.span == 0 and latest.moves.values() == [1] and judged(latest).failures == 1
+
+  earlier = press.period_summary(now - each(1s, 2s), now)
+  expect earlier.span.duration() == 1s and earlier.of(:running).time() == earlier.span
+}
+
+test "a moment of asking that's out of order is refused as that, whatever the period" {
+  press = timeline_of(hours(), [(0, :running), (70, :broken)])
+  expect press.period_summary(minute(each(0, 600)), minute(69)) fails OutOfOrder { .. }
+  expect press.periods_on_offer(minute(69)) fails OutOfOrder { .. }
+}
+
+test "with no periods chosen, none is on offer" {
+  press = timeline_of(none, [(0, :running)])
+  expect press.periods_on_offer(minute(5)).is_empty()
+  expect press.period_summary(minute(0), minute(5)) fails NotOnOffer { .. }
+}
+
+expect "{NotOnOffer { during: minute(9), at: minute(5) }}"
+  == "the period that holds 1970-01-01T00:09:00.000Z isn't on offer as of 1970-01-01T00:05:00.000Z"
