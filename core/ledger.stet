@@ -4,17 +4,13 @@
 // and the silence after it, so it's worked out from those when it's asked for. That's why a report
 // takes no longer for crossing more boundaries.
 
-import ./elapsed { Elapsed }
 import ./periods { Period, Periods }
 import ./stay { Stay }
 import ./summary { Summary }
-import ./visits { StateTotals, Visits }
+import ./tally { Tally }
 
 // What was shown by a report that ended one visit and began another.
 internal data Change { ended: Stay, is_move: Bool, is_failure: Bool, states_reported: Size }
-
-// Pages are many, so they leave out the half of a StateTotals that they'd never use.
-data EndedVisits { complete: Visits = Visits {}, partial: Visits = Visits {} }
 
 // What happened from the start of a period's first visit to the start of its last.
 internal data Page<State: Key + Copy + Owned> {
@@ -23,9 +19,7 @@ internal data Page<State: Key + Copy + Owned> {
   // How many different states the entity had reported by then, in all its history.
   states_reported: Size,
 
-  visits: Map<State, EndedVisits> = Map(),
-  unknown: Elapsed = 0,
-  moves: Map<(State, State), Int> = Map(),
+  tally: Tally<State> = Tally.new(),
   failures: Int = 0,
 }
 
@@ -56,18 +50,17 @@ internal fn Ledger.new(periods: Periods, first_report: Moment) -> Ledger<State> 
 
 internal fn Ledger.record(edit self, from: State, to: State, change: Change) {
   if @open_period.has(change.ended.until) {
-    @open.add_stay(from, change.ended)
+    @open.tally.add_stay(from, change.ended)
   } else {
     number = @periods.number_of(change.ended.until)
     var page = replace(edit @open, Page { number, states_reported: change.states_reported })
-    page.visits.shrink_to_fit()
-    page.moves.shrink_to_fit()
+    page.tally.pack()
     if @closed.size == @periods.keep { @closed.pop_front() }
     @closed.push_back(Box.of(ClosedPage { page, state: from, stay: change.ended }))
     @open_period = @periods.numbered(number)
   }
 
-  if change.is_move { @open.moves.increment((from, to)) }
+  if change.is_move { @open.tally.add_move(from, to) }
   if change.is_failure { @open.failures += 1 }
   @open.states_reported = change.states_reported
 }
@@ -83,11 +76,11 @@ internal fn Ledger.summary(self, number: Int, state: State, stay: Stay) -> Summa
   }
 
   if @closed.get(index) is some(own) and own.page.number == number {
-    own.page.add_to(edit summary)
+    summary.add(Summary.from_tally(own.page.tally))
     summary.add_part(own.state, own.stay, period)
   }
 
-  if @open.number == number { @open.add_to(edit summary) }
+  if @open.number == number { summary.add(Summary.from_tally(@open.tally)) }
   summary.add_part(state, stay, period)
   summary
 }
@@ -102,20 +95,4 @@ internal fn Ledger.last_page_by(self, number: Int) -> read Page<State>? {
 // How many of the closed pages are for periods before this one.
 fn Ledger.closed_before(self, number: Int) -> Int {
   @closed.size.partition_point(index => @closed[index].page.number < number)
-}
-
-fn Page.add_stay(edit self, state: State, stay: Stay) {
-  edit visits = @visits.get_or_insert(state, EndedVisits {})
-  edit group = if stay.kind == :complete { visits.complete } else { visits.partial }
-  group.add(Visits.one(stay.length()))
-  @unknown += stay.silence()
-}
-
-fn Page.add_to(self, edit summary: Summary<State>) {
-  for state, visits in @visits {
-    summary.add_totals(state, StateTotals { complete: visits.complete, partial: visits.partial })
-  }
-
-  summary.add_unknown(@unknown)
-  for (from, to), count in @moves { summary.add_moves(from, to, count) }
 }

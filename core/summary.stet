@@ -5,6 +5,7 @@ import ./elapsed { Elapsed }
 import ./failures { FailureCount, FailureCounter, Role }
 import ./periods { Period }
 import ./stay { Stay }
+import ./tally { Tally }
 import ./visits { StateTotals, VisitKind }
 
 pub type Summary<State: Key + Copy + Owned> {
@@ -61,6 +62,21 @@ pub fn Summary.new() -> Summary<State> {
     states: Map(),
     moves: Map(),
     exits: Map(),
+    failures: FailureCount {},
+  }
+}
+
+internal fn Summary.from_tally(tally: Tally<State>) -> Summary<State> {
+  var states = Map<State, StateTotals>()
+  states.reserve(tally.states.size)
+  for state, visits in tally.states { states[state] = visits.totals() }
+
+  Summary {
+    span: tally.span,
+    unknown: tally.unknown,
+    states,
+    moves: tally.moves,
+    exits: tally.exits(),
     failures: FailureCount {},
   }
 }
@@ -190,13 +206,12 @@ internal fn Summary.add_visit(edit self, state: State, kind: VisitKind, length: 
 
 // Adds the part of a visit, and of the silence after it, that lies in a period.
 internal fn Summary.add_part(edit self, state: State, stay: Stay, period: Period) {
-  if stay.totals_in(period) is some(totals) { @add_totals(state, totals) }
-  @add_unknown(stay.silence_in(period))
-}
+  if stay.totals_in(period) is some(totals) {
+    @states.get_or_insert(state, StateTotals {}).add(totals)
+    @span += totals.time()
+  }
 
-internal fn Summary.add_totals(edit self, state: State, totals: StateTotals) {
-  @states.get_or_insert(state, StateTotals {}).add(totals)
-  @span += totals.time()
+  @add_unknown(stay.silence_in(period))
 }
 
 internal fn Summary.add_unknown(edit self, length: Elapsed) {
@@ -206,7 +221,7 @@ internal fn Summary.add_unknown(edit self, length: Elapsed) {
   @span += length
 }
 
-internal fn Summary.add_moves(edit self, from: State, to: State, count: Int) {
+fn Summary.add_moves(edit self, from: State, to: State, count: Int) {
   proved require count > 0
 
   claim identical(@states, old @states) and @unknown == old @unknown and @span == old @span

@@ -6,7 +6,8 @@ import ./ledger { Change, Ledger }
 import ./periods { NotOnOffer, Period, Periods }
 import ./stay { Stay }
 import ./summary { Summary }
-import ./visits { VisitKind }
+import ./tally { Tally }
+import ./visits { StateTotals, VisitKind }
 
 // How long a report is believed, if no other follows it.
 pub type Lifetime = Duration where it > 0s
@@ -28,7 +29,7 @@ pub type Timeline<State: Key + Copy + Owned> {
   visit: Visit<State>,
 
   // All that happened before that visit, apart from the failures.
-  past: Summary<State>,
+  past: Tally<State>,
 
   // This is none if no roles were given.
   internal readonly counter: FailureCounter<State>?,
@@ -74,7 +75,7 @@ internal fn Timeline.with_shared_roles(
     first_report: at,
     latest_report: at,
     visit: Visit { state, since: at, start_was_seen: false },
-    past: Summary.new(),
+    past: Tally.new(),
     counter,
     ledger: periods.map(chosen => Box.of(Ledger<State>.new(chosen, at))),
   }
@@ -111,7 +112,7 @@ pub fn Timeline.report(edit self, state: State, at: Moment) fails OutOfOrder {
     } else {
       @visit == Visit { state, since: at, start_was_seen: is_move }
         and (old self).has_counted_visit(
-          @past,
+          each => @past.of(each),
           if is_move and old @visit.start_was_seen { :complete } else { :partial },
           at,
         )
@@ -132,12 +133,8 @@ pub fn Timeline.report(edit self, state: State, at: Moment) fails OutOfOrder {
   is_in_time = stay.kind == :ongoing
   if not is_in_time or state != @visit.state {
     stay.kind = if is_in_time and @visit.start_was_seen { :complete } else { :partial }
-    @past.add_visit(@visit.state, stay.kind, stay.length())
-    if is_in_time {
-      @past.add_moves(@visit.state, state, 1)
-    } else {
-      @past.add_unknown(stay.silence())
-    }
+    @past.add_stay(@visit.state, stay)
+    if is_in_time { @past.add_move(@visit.state, state) }
 
     if edit @ledger is some(ledger) {
       states_reported = @past.states.size + Int(not @past.states.has(state))
@@ -163,7 +160,11 @@ pub fn Timeline.summary(self, at: Moment) -> Summary<State> fails OutOfOrder {
 
   // The latest visit's end wasn't seen, so it's never taken for a complete one.
   claim if succeeds {
-    @has_counted_visit(result, if @silence_until(at) > 0s { :partial } else { :ongoing }, at)
+    @has_counted_visit(
+      state => result.of(state),
+      if @silence_until(at) > 0s { :partial } else { :ongoing },
+      at,
+    )
   }
 
   // However long you wait, no average changes without a report.
@@ -189,7 +190,7 @@ pub fn Timeline.summary(self, at: Moment) -> Summary<State> fails OutOfOrder {
   @check_order(at)
 
   stay = @stay_until(at)
-  var summary = @past
+  var summary = Summary.from_tally(@past)
   summary.add_visit(@visit.state, stay.kind, stay.length())
   summary.add_unknown(stay.silence())
   summary.set_failures(@counter?.total(summary.states.keys()))
@@ -260,18 +261,17 @@ spec fn Timeline.silence_until(self, at: Moment) -> Duration {
   if @expires_after is some(lifetime) { max(at - @latest_report - lifetime, 0s) } else { 0s }
 }
 
-// Whether a summary's states are those of the past, plus what was seen of the latest visit by `at`.
+// Whether each state's totals are those of the past, plus what was seen of the latest visit by
+// `at`.
 spec fn Timeline.has_counted_visit(
   self,
-  summary: Summary<State>,
+  totals_of: fn(State) -> StateTotals,
   kind: VisitKind,
   at: Moment,
 ) -> Bool {
   length = Elapsed.from(at - @visit.since - @silence_until(at))
-  summary.of(@visit.state).has_one_more(@past.of(@visit.state), kind, length)
-    and every other: State {
-      other == @visit.state or summary.of(other) == @past.of(other)
-    }
+  totals_of(@visit.state).has_one_more(@past.of(@visit.state), kind, length)
+    and every other: State { other == @visit.state or totals_of(other) == @past.of(other) }
 }
 
 // Whether these are the states that it was given, and it has counted their failures.

@@ -1,0 +1,60 @@
+// What's stored of some visits that are over, and of the moves and silences between them. There's
+// one for each entity and one for each of its pages, so it holds no more than it has to.
+
+import ./elapsed { Elapsed }
+import ./stay { Stay }
+import ./visits { StateTotals, Visits }
+
+internal data EndedVisits { complete: Visits = Visits {}, partial: Visits = Visits {} }
+
+internal fn EndedVisits.totals(self) -> StateTotals {
+  StateTotals { complete: @complete, partial: @partial }
+}
+
+internal type Tally<State: Key + Copy + Owned> {
+  internal readonly span: Elapsed,
+  internal readonly unknown: Elapsed,
+  internal readonly states: Map<State, EndedVisits>,
+  internal readonly moves: Map<(State, State), Int>,
+
+  // Copying these is faster than working them out. They're dropped when the tally is packed.
+  cached_exits: Map<State, Set<State>>?,
+}
+
+internal fn Tally.new() -> Tally<State> {
+  Tally { span: 0, unknown: 0, states: Map(), moves: Map(), cached_exits: Map<State, Set<State>>() }
+}
+
+internal fn Tally.add_stay(edit self, state: State, stay: Stay) {
+  edit visits = @states.get_or_insert(state, EndedVisits {})
+  visit = Visits.one(stay.length())
+  if stay.kind == :complete { visits.complete.add(visit) } else { visits.partial.add(visit) }
+  @unknown += stay.silence()
+  @span += stay.length() + stay.silence()
+}
+
+internal fn Tally.add_move(edit self, from: State, to: State) {
+  edit seen = @moves.get_or_insert((from, to), 0)
+  if seen == 0 and edit @cached_exits is some(exits) { exits.get_or_insert(from, Set()).add(to) }
+  seen += 1
+}
+
+// The states that followed each one.
+internal fn Tally.exits(self) -> Map<State, Set<State>> {
+  if @cached_exits is some(cached) { return cached }
+
+  var exits = Map<State, Set<State>>()
+  for (from, to), _ in @moves { exits.get_or_insert(from, Set()).add(to) }
+  exits
+}
+
+// Frees all that it can, for a tally that has stopped growing.
+internal fn Tally.pack(edit self) {
+  @cached_exits = none
+  @states.shrink_to_fit()
+  @moves.shrink_to_fit()
+}
+
+internal spec fn Tally.of(self, state: State) -> StateTotals {
+  (@states.get(state) else EndedVisits {}).totals()
+}
