@@ -1,6 +1,7 @@
 // Follows many entities, with a Timeline for each.
 
 import ./failures { Role, Roles, share_roles }
+import ./periods { NotOnOffer, Period, Periods }
 import ./summary { Summary }
 import ./timeline { Lifetime, OutOfOrder, Timeline }
 import ./visits { VisitKind }
@@ -8,6 +9,7 @@ import ./visits { VisitKind }
 pub type Tracker<Entity: Key + Copy + Owned, State: Key + Copy + Owned> {
   expires_after: Lifetime?,
   roles: Frozen<Roles<State>>?,
+  periods: Periods?,
 
   // Each entity that has reported.
   pub readonly timelines: Map<Entity, Timeline<State>>,
@@ -18,15 +20,16 @@ pub type Tracker<Entity: Key + Copy + Owned, State: Key + Copy + Owned> {
   }
 
 // If `expires_after` is none, each report holds until its entity's next one. Failures are only
-// counted if it's given `role_of`.
+// counted if it's given `role_of`, and there are only figures by period if it's given `periods`.
 pub fn Tracker.new(
   expires_after: Lifetime?,
   take role_of: (fn(State) -> Role)? = none,
+  periods: Periods? = none,
 ) -> Tracker<Entity, State> {
   claim result.expires_after == expires_after and result.timelines.is_empty()
   claim identical(result.given_roles(), role_of)
 
-  Tracker { expires_after, roles: share_roles(role_of), timelines: Map() }
+  Tracker { expires_after, roles: share_roles(role_of), periods, timelines: Map() }
 }
 
 // Records that an entity was in a state at a moment. Each entity's reports have to be in order of
@@ -52,7 +55,7 @@ pub fn Tracker.report(edit self, entity: Entity, state: State, at: Moment) fails
       if (old self).timelines.get(entity) is some(before) {
         with_report(before, state, at)
       } else {
-        Timeline.new(state, at, @expires_after, @given_roles())
+        Timeline.new(state, at, @expires_after, @given_roles(), @periods)
       },
     )
   }
@@ -65,7 +68,7 @@ pub fn Tracker.report(edit self, entity: Entity, state: State, at: Moment) fails
   if edit @timelines.get(entity) is some(timeline) {
     timeline.report(state, at)
   } else {
-    @timelines[entity] = Timeline.with_shared_roles(state, at, @expires_after, @roles, none)
+    @timelines[entity] = Timeline.with_shared_roles(state, at, @expires_after, @roles, @periods)
   }
 }
 
@@ -98,10 +101,7 @@ pub fn Tracker.total(self, at: Moment) -> Summary<State> fails OutOfOrder {
   claim if succeeds { is_total_of(result, @timelines.values(), at) }
   claim if succeeds { @has_pooled_failures(result, @timelines.values(), at) }
 
-  // The failure has the latest report of all, so that a caller can ask again for that moment.
-  if @latest_report() is some(latest_report) and at < latest_report {
-    fail OutOfOrder { at, latest_report }
-  }
+  @check_order(at)
 
   var total = Summary<State>.new()
   for index in 0..@timelines.size {
@@ -112,6 +112,43 @@ pub fn Tracker.total(self, at: Moment) -> Summary<State> fails OutOfOrder {
   }
 
   total
+}
+
+// The period that holds `at`, and those before it that are kept, oldest first.
+pub fn Tracker.periods_on_offer(self, at: Moment) -> List<Period> fails OutOfOrder {
+  @check_order(at)
+  @periods?.on_offer(at) else []
+}
+
+// Sums up one entity's time in the period that holds `during`, as of `at`, or returns none if it
+// has never reported.
+pub fn Tracker.period_summary(self, entity: Entity, during: Moment, at: Moment) -> Summary<State>?
+    fails OutOfOrder | NotOnOffer {
+  if @timelines.get(entity) is some(timeline) { return timeline.period_summary(during, at) }
+  @check_offer(during, at)
+  none
+}
+
+// Pools all the entities' summaries of the period that holds `during`, as of `at`.
+pub fn Tracker.period_total(self, during: Moment, at: Moment) -> Summary<State>
+    fails OutOfOrder | NotOnOffer {
+  @check_order(at)
+  @check_offer(during, at)
+
+  var total = Summary<State>.new()
+  for _, timeline in @timelines { total.add(timeline.period_summary(during, at)) }
+  total
+}
+
+// The failure has the latest report of all, so that a caller can ask again for that moment.
+fn Tracker.check_order(self, at: Moment) fails OutOfOrder {
+  if @latest_report() is some(latest_report) and at < latest_report {
+    fail OutOfOrder { at, latest_report }
+  }
+}
+
+fn Tracker.check_offer(self, during: Moment, at: Moment) fails NotOnOffer {
+  if @periods?.is_on_offer(during, at) != true { fail NotOnOffer { during, at } }
 }
 
 // The time of the latest report from any entity, which is the earliest that `total` accepts.

@@ -1,6 +1,6 @@
 import timeinstate {
   Lifetime, NotOnOffer, OutOfOrder, Period, Periods, Reliability, Role, StateTotals, Summary,
-  Timeline,
+  Timeline, Tracker,
 }
 import ./helpers { minute, minutes }
 
@@ -178,3 +178,73 @@ test "with no periods chosen, none is on offer" {
 
 expect "{NotOnOffer { during: minute(9), at: minute(5) }}"
   == "the period that holds 1970-01-01T00:09:00.000Z isn't on offer as of 1970-01-01T00:05:00.000Z"
+
+fn workshop(take roles: (fn(Machine) -> Role)?) -> Tracker<Text, Machine> {
+  var tracker = Tracker<Text, Machine>.new(expires_after: none, role_of: roles, periods: hours())
+  tracker.report("press", :running, minute(10))
+  tracker.report("press", :off, minute(50))
+  tracker.report("press", :broken, minute(70))
+  tracker.report("lathe", :running, minute(65))
+  tracker.report("lathe", :broken, minute(120))
+  tracker.report("lathe", :running, minute(120))
+  tracker
+}
+
+test "an entity adds nothing before its first report" {
+  tracker = workshop(if each(true, false) { role_of } else { none })
+  lathe = try tracker.period_summary("lathe", minute(0), minute(130))
+  expect lathe == Summary.new() and lathe.span == 0 and judged(lathe).failures == 0
+  expect tracker.period_total(minute(0), minute(130)).span == minutes(50)
+}
+
+test "a period's total pools the entities, apart from those that were removed" {
+  var tracker = workshop(role_of)
+  second = tracker.period_total(minute(60), minute(130))
+  expect_minutes(second, running: 55, off: 10, broken: 50)
+  expect judged(second).failures == 1 and judged(second).down_after_excused == 1
+
+  third = tracker.period_total(minute(120), minute(130))
+  expect_minutes(third, running: 10, broken: 10)
+  expect judged(third).failures == 1 and third.of(:broken).visit_count() == 1
+  expect third.of(:broken).mean_visit() == minutes(0)
+  expect third.of(:broken).longest_stay() == minutes(60)
+
+  _ = tracker.remove("press")
+  remaining = tracker.period_total(minute(60), minute(130))
+  expect_minutes(remaining, running: 55)
+  expect judged(remaining).failures == 0
+}
+
+test "an entity that's ahead blocks a period's total, but not another entity's figures" {
+  tracker = workshop(role_of)
+  expect tracker.period_total(minute(60), minute(100)) fails OutOfOrder { .. }
+  expect tracker.periods_on_offer(minute(100)) fails OutOfOrder { .. }
+  expect_minutes(try tracker.period_summary("press", minute(60), minute(100)), off: 10, broken: 30)
+}
+
+test "a period has no count if a state from before it has another role, or if there were no roles" {
+  counted = try workshop(role_of).period_summary("press", minute(60), minute(130))
+  rejudged =
+    Reliability(counted, state => if state == :running { :excused } else { role_of(state) })
+  expect rejudged.excused == minutes(10) and rejudged.down == minutes(50)
+  expect rejudged.failures is none
+  expect judged(try workshop(none).period_summary("press", minute(60), minute(130))) == rejudged
+}
+
+test "a period that isn't on offer is refused, even if nothing has reported" {
+  tracker = Tracker<Text, Machine>.new(expires_after: none, periods: hours(keep: 2))
+  now = minute(130)
+  expect tracker.periods_on_offer(now).map(period => period.first_moment()) == [60, 120].map(minute)
+  expect tracker.period_total(minute(60), now) == Summary.new()
+  expect tracker.period_summary("press", minute(60), now) is none
+
+  during = minute(each(59, 180))
+  expect tracker.period_total(during, now) fails NotOnOffer { .. }
+  expect tracker.period_summary("press", during, now) fails NotOnOffer { .. }
+}
+
+test "a tracker with no periods offers none" {
+  tracker = Tracker<Text, Machine>.new(expires_after: none)
+  expect tracker.periods_on_offer(minute(5)).is_empty()
+  expect tracker.period_total(minute(5), minute(5)) fails NotOnOffer { .. }
+}
