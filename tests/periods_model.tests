@@ -1,0 +1,255 @@
+// Compares each period's figures with a slow model. That keeps every report, writes out what was
+// known in each minute, and picks out the minutes and the reports that lie in the period.
+
+import timeinstate {
+  Lifetime, NotOnOffer, OutOfOrder, Periods, Reliability, Role, Summary, Tracker, Visits,
+}
+import ./helpers { Machine, minute, minutes }
+
+// The numbers are small, so that reports and expiries often fall on a boundary.
+type Small = Int where 1 <= it <= 5
+type Delay = Int where 0 <= it <= 7
+type Roles = [Role; 4]
+type Entity = press | lathe
+
+// A first boundary and a length, or a first boundary and the gaps to the others.
+type Calendar = repeating(Delay, Small) | listed(Delay, List<Small>)
+
+// Each entity has its own clock, so one is often ahead.
+data Step { entity: Entity, state: Machine, delay: Delay, wait: Delay }
+data Setup { calendar: Calendar, lifetime: Small?, roles: Roles }
+data Report { entity: Entity, state: Machine, at: Int }
+
+fn role_in(state: Machine, roles: Roles) -> Role { roles[Int(state)] }
+
+fn boundaries_of(first: Int, gaps: [Small]) -> List<Int> {
+  List.filled_by(gaps.size + 1, count => first + gaps[..count].sum(gap => Int(gap)))
+}
+
+fn Calendar.periods(self, keep: Int) -> Periods {
+  match self {
+    :repeating(first, length) => Periods.repeating(length * 1m, minute(first), keep)
+    :listed(first, gaps) => Periods.between(boundaries_of(first, gaps).map(minute), keep)
+  }
+}
+
+fn Calendar.is_boundary(self, at: Int) -> Bool {
+  match self {
+    :repeating(first, length) => (at - first) % length == 0
+    :listed(first, gaps) => boundaries_of(first, gaps).has(at)
+  }
+}
+
+// The first and the last minute of each period, from well before the first report until `now`.
+fn Calendar.ranges(self, now: Int) -> List<(Int, Int)> {
+  var ranges: List<(Int, Int)> = [(-30, -30)]
+  for at in -29..=now {
+    if @is_boundary(at) { ranges.push((at, at)) } else { ranges[ranges.size - 1].1 = at }
+  }
+
+  ranges
+}
+
+fn Setup.tracker(self, periods: Periods?) -> Tracker<Entity, Machine> {
+  Tracker.new(@lifetime.map(limit => Lifetime(limit * 1m)), role_in(_, @roles), periods)
+}
+
+fn reports_of(steps: [Step]) -> List<Report> {
+  var clocks = [0, 0]
+  steps.map(step => {
+    clocks[Int(step.entity)] += step.delay
+    Report { entity: step.entity, state: step.state, at: clocks[Int(step.entity)] }
+  })
+}
+
+// A report, which takes no time, or a minute. A state of none is unknown.
+data Cell { state: Machine?, at: Int, is_minute: Bool }
+
+// A visit or a silence, with each of its minutes, and the states of its entity's earlier runs.
+data Run {
+  state: Machine?,
+  start: Int,
+  minutes: List<Int>,
+  before: Machine?,
+  is_complete: Bool,
+  earlier: List<Machine>,
+}
+
+fn runs_of(reports: [Report], lifetime: Int?, now: Int) -> List<Run> {
+  var tape = List<Cell>()
+  for index, report in reports {
+    tape.push(Cell { state: report.state, at: report.at, is_minute: false })
+    for at in report.at..(reports.get(index + 1)?.at else now) {
+      has_expired = lifetime is some(limit) and at - report.at >= limit
+      tape.push(Cell { state: if has_expired { none } else { report.state }, at, is_minute: true })
+    }
+  }
+
+  runs = tape.chunks_by(cell => cell.state)
+  states = runs.map(run => run[0].state)
+  List.filled_by(runs.size, index => {
+    before = if index > 0 { states[index - 1] } else { none }
+    after = if index + 1 < runs.size { states[index + 1] } else { none }
+    Run {
+      state: states[index],
+      start: runs[index][0].at,
+      minutes: runs[index].filter(cell => cell.is_minute).map(cell => cell.at),
+      before,
+      is_complete: before is not none and after is not none,
+      earlier: states[..index].filter_map(state => state),
+    }
+  })
+}
+
+fn time_in(runs: [Run], first: Int, last: Int) -> Int {
+  runs.sum(run => run.minutes.count(at => first <= at <= last))
+}
+
+fn expect_same(summary: Summary<Machine>, runs: [Run], first: Int, last: Int) {
+  expect summary.span == minutes(time_in(runs, first, last))
+  expect summary.unknown == minutes(time_in(runs.filter(run => run.state is none), first, last))
+  for state in Machine.all {
+    visits = runs.filter(run => run.state == state)
+    begun = visits.filter(run => first <= run.start <= last)
+    stays = visits
+      .filter(run => run.minutes.any(at => first <= at <= last))
+      .map(run => run.minutes.count(at => at <= last))
+    lengths = visits
+      .filter(run => run.is_complete and first <= (run.minutes.last() else run.start) <= last)
+      .map(run => run.minutes.size)
+
+    totals = summary.of(state)
+    expect summary.states.has(state) == (begun.size + stays.size > 0)
+    expect totals.time() == minutes(time_in(visits, first, last))
+    expect totals.visit_count() == begun.size
+    expect totals.longest_stay() == minutes(stays.max() else 0)
+    expect totals.complete == Visits {
+      count: lengths.size,
+      time: minutes(lengths.sum()),
+      longest: minutes(lengths.max() else 0),
+    }
+
+    for from in Machine.all {
+      count = begun.count(run => run.before == from)
+      expect summary.move_count(from, state) == count
+      expect (summary.next_states(from).first_where(next => next.state == state)?.count else 0)
+        == count
+    }
+  }
+}
+
+fn expect_same_counts(
+  summary: Summary<Machine>,
+  runs: [Run],
+  first: Int,
+  last: Int,
+  counted: Roles,
+  judged: Roles,
+) {
+  down = runs.filter(run => {
+    first <= run.start <= last and run.state is some(state) and role_in(state, judged) == :down
+  })
+
+  failures = down.count(run => {
+    run.earlier.map(state => role_in(state, judged)).last_where(role => role != :excused)
+      == :healthy
+  })
+
+  reported = runs.filter(run => run.start <= last).filter_map(run => run.state)
+  is_counted = reported.all(state => role_in(state, counted) == role_in(state, judged))
+
+  reliability = Reliability(summary, state => role_in(state, judged))
+  expect reliability.failures == if is_counted { some(failures) } else { none }
+  expect reliability.found_down == down.count(run => run.before is none)
+  expect reliability.down_after_excused
+    == down.count(run => run.before is some(state) and role_in(state, judged) == :excused)
+}
+
+test "every period agrees with the model" (
+  setup: Setup,
+  keep: Small,
+  steps: List<Step>,
+  change: (Machine, Role),
+) {
+  var other_roles = setup.roles
+  other_roles[Int(change.0)] = change.1
+
+  var tracker = setup.tracker(setup.calendar.periods(keep))
+  reports = reports_of(steps)
+  for index, report in reports {
+    tracker.report(report.entity, report.state, minute(report.at))
+    so_far = reports[..index + 1]
+    now = report.at + steps[index].wait
+    is_behind = so_far.any(other => other.at > now)
+    runs = Entity.all.map(entity => {
+      runs_of(so_far.filter(other => other.entity == entity), setup.lifetime, now)
+    })
+
+    ranges = setup.calendar.ranges(now)
+    for (first, last) in ranges.last_items(keep) {
+      own = try tracker.period_summary(report.entity, minute(first), minute(now))
+      var answers: List<(Summary<Machine>, List<Run>)> = [(own, runs[Int(report.entity)])]
+      if is_behind {
+        expect tracker.period_total(minute(last), minute(now)) fails OutOfOrder { .. }
+      } else {
+        answers.push((tracker.period_total(minute(last), minute(now)), runs[0] + runs[1]))
+      }
+
+      for (summary, covered) in answers {
+        expect_same(summary, covered, first, last)
+        for judged in [setup.roles, other_roles] {
+          expect_same_counts(summary, covered, first, last, setup.roles, judged)
+        }
+      }
+    }
+
+    if ranges.get(ranges.size - keep - 1) is some((_, last)) {
+      expect tracker.period_summary(report.entity, minute(last), minute(now)) fails NotOnOffer {
+        ..,
+      }
+    }
+  }
+}
+
+test "all of an entity's periods pool to the summary that it would have with no periods" (
+  setup: Setup,
+  steps: List<Step>,
+) {
+  var tracker = setup.tracker(setup.calendar.periods(keep: Int.max_value()))
+  var plain = setup.tracker(none)
+  for index, report in reports_of(steps) {
+    tracker.report(report.entity, report.state, minute(report.at))
+    plain.report(report.entity, report.state, minute(report.at))
+
+    now = report.at + steps[index].wait
+    var pool = Summary<Machine>.new()
+    for (first, _) in setup.calendar.ranges(now) {
+      pool.add(try tracker.period_summary(report.entity, minute(first), minute(now)))
+    }
+
+    expect pool == plain.summary(report.entity, minute(now))
+    expect pool == tracker.summary(report.entity, minute(now))
+  }
+}
+
+test "a period never changes once its entity has reported later than its end" (
+  setup: Setup,
+  keep: Small,
+  steps: List<Step>,
+) {
+  var tracker = setup.tracker(setup.calendar.periods(keep))
+  var settled = Map<(Entity, Moment), Summary<Machine>>()
+  for index, report in reports_of(steps) {
+    tracker.report(report.entity, report.state, minute(report.at))
+    timeline = tracker.timelines[report.entity]
+    for now in [report.at + steps[index].wait, report.at].map(minute) {
+      for period in timeline.periods_on_offer(now) {
+        if period.end is some(end) and end < timeline.latest_report {
+          summary = timeline.period_summary(period.first_moment(), now)
+          first_answer = copy settled.get_or_insert((report.entity, end), summary)
+          expect summary == first_answer
+        }
+      }
+    }
+  }
+}
