@@ -1,7 +1,7 @@
 // Work that grows much faster than its input takes these tests past a test's limit.
 
-import timeinstate { Reliability, Role, Summary, Timeline, Tracker }
-import ./helpers { minute }
+import timeinstate { Periods, Reliability, Role, Summary, Timeline, Tracker }
+import ./helpers { minute, minutes }
 
 test "what comes next can be read for each of 100,000 jobs" {
   jobs = 100_000
@@ -69,4 +69,40 @@ test "a new entity costs no more if the roles are a table of a million states" {
   for state in 0..300_000 { tracker.report(state / 3, state, minute(state)) }
   total = tracker.total(minute(300_000))
   expect Reliability(total, state => roles[state]).failures == 100_000
+}
+
+test "a report takes no longer if 50,000 periods are kept, and nor does reading one" {
+  keep = 50_000
+  periods = each(
+    Periods.repeating(2m, start: minute(0), keep),
+    Periods.between(List.filled_by(2 * keep, index => minute(2 * index)), keep),
+  )
+
+  var timeline = Timeline.new(0, minute(0), expires_after: none, role_of: role_by_turns, periods)
+  for index in 1..4 * keep { timeline.report(index % 3, minute(index)) }
+
+  now = timeline.latest_report
+  var pool = Summary<Int>.new()
+  for period in timeline.periods_on_offer(now) {
+    pool.add(timeline.period_summary(period.first_moment(), now))
+  }
+
+  expect pool.span == minutes(2 * keep - 1) and pool.moves.values().sum() == 2 * keep
+}
+
+test "periods slow no report, whichever way the input is large" {
+  reports = 100_000
+  shape = each(Shape.all)
+  boundaries = List.filled_by(each(1, reports), minute)
+  var tracker =
+    Tracker<Int, Int>.new(none, role_by_turns, Periods.between(boundaries, keep: reports))
+  for index in 0..reports {
+    (entity, state) = shape.report(index)
+    tracker.report(entity, state, minute(index))
+  }
+
+  // Each report starts a visit, and the last period has either all of them or one.
+  now = minute(reports)
+  visits = tracker.period_total(now, now).states.values().sum(totals => totals.visit_count())
+  expect visits == reports / boundaries.size
 }
