@@ -128,7 +128,15 @@ pub fn effect_on_entity(
 
   before = tracker.summary(entity, at) else panic("the entity has reported before")
   tracker.report(entity, state, at)
+  spec reported = tracker.timelines[entity]
+  prove reported.latest_state() == state and reported.latest_report == at
+
   after = tracker.summary(entity, at) else panic("the entity has just reported")
+
+  prove every move: (Int, Int) {
+    is_counted = known == move.0 and move.1 == state and move.0 != state
+    (after.moves.get(move) else 0) == (before.moves.get(move) else 0) + Int(is_counted)
+  }
 
   // Taking the reported state separately keeps the search short.
   prove after.of(state).visit_count() == before.of(state).visit_count() + Int(known != state)
@@ -205,7 +213,8 @@ pub fn starts_afresh(
 
   claim succeeds and result
 
-  var fresh = Tracker<Int, Int>.new(tracker.timelines[entity].expires_after, role_of)
+  var fresh =
+    Tracker<Int, Int>.new(tracker.timelines[entity].expires_after, role_of, tracker.periods)
   fresh.report(entity, state, at)
   _ = tracker.remove(entity)
   tracker.report(entity, state, at)

@@ -49,6 +49,8 @@ internal fn Ledger.new(periods: Periods, first_report: Moment) -> Ledger<State> 
 }
 
 internal fn Ledger.record(edit self, from: State, to: State, change: Change) {
+  proved require change.ended.kind != :ongoing
+
   if @open_period.has(change.ended.until) {
     @open.tally.add_stay(from, change.ended)
   } else {

@@ -42,7 +42,8 @@ pub fn Reliability.new<State: Key + Copy + Owned>(
   // Each visit to a state that's down either began with a move, or was found down.
   spec down_visits = summary.states.entry_list().sum(entry => {
     totals = entry.value
-    visits = totals.complete.count + totals.partial.count + totals.ongoing.count
+    visits =
+      totals.complete.count + totals.partial.count + totals.ongoing.count + totals.crossing.count
     if role_of(entry.key) == :down { visits } else { 0 }
   })
 

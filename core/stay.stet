@@ -7,6 +7,7 @@ import ./visits { Crossing, StateTotals, VisitKind }
 // A visit that was seen from `since` to `seen_until`, and the silence from then to `until`, which
 // is the start of the next visit or the moment of asking.
 internal data Stay { kind: VisitKind, since: Moment, seen_until: Moment, until: Moment }
+  where since <= seen_until <= until
 
 internal fn Stay.length(self) -> Elapsed { Elapsed.from(@seen_until - @since) }
 internal fn Stay.silence(self) -> Elapsed { Elapsed.from(@until - @seen_until) }

@@ -67,9 +67,24 @@ pub fn Summary.new() -> Summary<State> {
 }
 
 internal fn Summary.from_tally(tally: Tally<State>) -> Summary<State> {
+  claim result.span == tally.span and result.unknown == tally.unknown
+  claim identical(result.moves, tally.moves)
+  claim every state: State {
+    result.of(state) == tally.of(state) and result.states.has(state) == tally.states.has(state)
+  }
+
   var states = Map<State, StateTotals>()
   states.reserve(tally.states.size)
-  for state, visits in tally.states { states[state] = visits.totals() }
+  for index in 0..tally.states.size {
+    invariant total_time(states.values())
+      == tally.states.values()[..index].sum(visits => visits.totals().exact_time())
+    invariant every state: State {
+      is_done = tally.states.position(state) is some(position) and position < index
+      states.get(state) == if is_done { some(tally.of(state)) } else { none }
+    }
+
+    states[tally.states.key_at(index)] = tally.states.value_at(index).totals()
+  }
 
   Summary {
     span: tally.span,
@@ -195,7 +210,7 @@ internal fn Summary.set_failures(edit self, take failures: FailureCount<State>?)
 }
 
 internal fn Summary.add_visit(edit self, state: State, kind: VisitKind, length: Elapsed) {
-  proved require length >= 0
+  proved require length >= 0, @of(state).crossing.longest == 0
 
   claim @of(state).has_one_more(old @of(state), kind, length)
   claim every other: State { other == state or @of(other) == (old self).of(other) }

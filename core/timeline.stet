@@ -7,7 +7,7 @@ import ./periods { NotOnOffer, Period, Periods }
 import ./stay { Stay }
 import ./summary { Summary }
 import ./tally { Tally }
-import ./visits { StateTotals, VisitKind }
+import ./visits { Crossing, StateTotals, VisitKind }
 
 // How long a report is believed, if no other follows it.
 pub type Lifetime = Duration where it > 0s
@@ -165,6 +165,11 @@ pub fn Timeline.summary(self, at: Moment) -> Summary<State> fails OutOfOrder {
       if @silence_until(at) > 0s { :partial } else { :ongoing },
       at,
     )
+  }
+
+  // Nothing in a whole history is cut at a boundary.
+  claim if succeeds {
+    every state: State { result.of(state).crossing == Crossing {} }
   }
 
   // However long you wait, no average changes without a report.

@@ -4,12 +4,12 @@ import ./failures { Role, Roles, share_roles }
 import ./periods { NotOnOffer, Period, Periods }
 import ./summary { Summary }
 import ./timeline { Lifetime, OutOfOrder, Timeline }
-import ./visits { VisitKind }
+import ./visits { Crossing, VisitKind }
 
 pub type Tracker<Entity: Key + Copy + Owned, State: Key + Copy + Owned> {
   expires_after: Lifetime?,
   roles: Frozen<Roles<State>>?,
-  periods: Periods?,
+  pub readonly periods: Periods?,
 
   // Each entity that has reported.
   pub readonly timelines: Map<Entity, Timeline<State>>,
@@ -218,7 +218,8 @@ spec fn is_total_of<State: Key + Copy + Owned>(
     }
   }
 
-  has_times and has_moves and has_visits
+  is_uncut = every state: State { total.of(state).crossing == Crossing {} }
+  has_times and has_moves and has_visits and is_uncut
 }
 
 // Whether `total` has the sum of the timelines' failures, counted with the tracker's roles.

@@ -111,16 +111,26 @@ internal spec fn StateTotals.of_kind(self, kind: VisitKind) -> Visits {
   }
 }
 
-// Whether nothing is negative, and each longest visit fits in the time of its kind.
+// Whether no figure is negative, and each longest visit fits in the time of its kind.
 internal spec fn StateTotals.is_possible(self) -> Bool {
-  @complete.is_possible() and @partial.is_possible() and @ongoing.is_possible()
+  @complete.is_possible()
+    and @partial.is_possible()
+    and @ongoing.is_possible()
+    and @exact_count() >= 0
+    and @exact_time() >= 0
+    and (@crossing.longest == 0 or @crossing.longest > @longest_of_kinds())
 }
 
-internal spec fn StateTotals.has_visits(self) -> Bool {
-  @complete.count + @partial.count + @ongoing.count > 0
+// Whether there's a visit of some kind, or a part of one that crossed a boundary.
+internal spec fn StateTotals.has_visits(self) -> Bool { @exact_count() > 0 or @exact_time() > 0 }
+
+spec fn StateTotals.exact_count(self) -> Int {
+  @complete.count + @partial.count + @ongoing.count + @crossing.count
 }
 
-spec fn Visits.is_possible(self) -> Bool { @count >= 0 and 0 <= @longest <= @time }
+spec fn Visits.is_possible(self) -> Bool {
+  @count >= 0 and 0 <= @longest <= @time and (@count > 0 or @time == 0)
+}
 
 // Whether these are the totals from before, with one more visit of this kind.
 internal spec fn StateTotals.has_one_more(
@@ -132,6 +142,7 @@ internal spec fn StateTotals.has_one_more(
   grew_if(kind == :complete, before.complete, @complete, length)
     and grew_if(kind == :partial, before.partial, @partial, length)
     and grew_if(kind == :ongoing, before.ongoing, @ongoing, length)
+    and @crossing == before.crossing
 }
 
 spec fn grew_if(is_added: Bool, before: Visits, after: Visits, length: Elapsed) -> Bool {
@@ -143,9 +154,13 @@ spec fn grew_if(is_added: Bool, before: Visits, after: Visits, length: Elapsed) 
 
 // Whether these totals have the visits of both `a` and `b`, with each kind kept apart.
 internal spec fn StateTotals.is_pool_of(self, a: StateTotals, b: StateTotals) -> Bool {
+  longest = max(a.crossing.longest, b.crossing.longest)
   @complete.is_pool_of(a.complete, b.complete)
     and @partial.is_pool_of(a.partial, b.partial)
     and @ongoing.is_pool_of(a.ongoing, b.ongoing)
+    and @crossing.count == a.crossing.count + b.crossing.count
+    and i128(@crossing.time) == i128(a.crossing.time) + i128(b.crossing.time)
+    and @crossing.longest == if longest > @longest_of_kinds() { longest } else { 0 }
 }
 
 spec fn Visits.is_pool_of(self, a: Visits, b: Visits) -> Bool {
