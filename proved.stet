@@ -3,6 +3,7 @@
 
 import ./core/elapsed { Elapsed }
 import ./core/failures { Role, failures_in, last_unexcused_role }
+import ./core/periods { Period }
 import ./core/reliability { Reliability, time_with_role }
 import ./core/summary { Summary }
 import ./core/timeline { Lifetime, Timeline }
@@ -226,6 +227,35 @@ pub fn earliest_total(tracker: Tracker<Int, Int>, at: Moment) -> Summary<Int> {
   claim succeeds
 
   tracker.total(at) catch refusal { tracker.total(refusal.latest_report) }
+}
+
+// Every period that's listed can be had. In it, an entity's time in all states plus unknown time is
+// exactly the part of its observed span that lies between the listed start and end.
+pub fn listed_period(
+  tracker: Tracker<Int, Int>,
+  entity: Int,
+  index: Size,
+  at: Moment,
+) -> (Period, Summary<Int>) {
+  require tracker.timelines.has(entity)
+
+  claim succeeds == (at >= tracker.timelines[entity].latest_report)
+  claim if succeeds {
+    (period, summary) = result
+    first_report = tracker.timelines[entity].first_report
+    from = max(first_report, period.start else first_report)
+    to = min(at, period.end else at)
+    summary.states.values().sum(totals => totals.exact_time()) + i128(summary.unknown)
+      == max(to - from, 0s).micros()
+  }
+
+  period = tracker.timelines[entity].periods_on_offer(at)[index]
+  summary = tracker.period_summary(entity, period.first_moment(), at)
+    else panic("the entity has reported before")
+  spec first = tracker.timelines[entity].first_report
+  prove summary.span
+    == Elapsed.from(max(min(at, period.end else at) - max(first, period.start else first), 0s))
+  (period, summary)
 }
 
 // A function that takes another is only proved for those that it's given, so this gives it any

@@ -4,6 +4,7 @@
 // and the silence after it, so it's worked out from those when it's asked for. That's why a report
 // takes no longer for crossing more boundaries.
 
+import ./elapsed { Elapsed }
 import ./periods { Period, Periods }
 import ./stay { Stay }
 import ./summary { Summary }
@@ -15,9 +16,10 @@ internal data Change { ended: Stay, is_move: Bool, is_failure: Bool, states_repo
 // What happened from the start of a period's first visit to the start of its last.
 internal data Page<State: Key + Copy + Owned> {
   number: Int,
+  start: ProofOnly<Moment>,
 
   // How many different states the entity had reported by then, in all its history.
-  states_reported: Size,
+  states_reported: Size = 1,
 
   tally: Tally<State> = Tally.new(),
   failures: Int = 0,
@@ -36,41 +38,80 @@ internal type Ledger<State: Key + Copy + Owned> {
   // The page of the period where the latest visit began, and that period.
   open: Page<State>,
   open_period: Period,
+
+  // When the entity's first visit began, and its latest.
+  internal readonly first_start: ProofOnly<Moment>,
+  internal readonly latest_start: ProofOnly<Moment>,
 }
+  // The pages don't grow in number with the history.
+  claim @closed.size <= @periods.keep
+
+  // Each page covers the time between its visits' starts, and its last visit leads to the next
+  // page.
+  claim @open_period == @periods.holding(@open.start)
+  claim @open.reaches(@latest_start, @periods) and @first_start <= @open.start
+  claim every index in 0..@closed.size {
+    each = @closed[index]
+    each.page.reaches(each.stay.since, @periods)
+      and @first_start <= each.page.start
+      and each.stay.until <= @open.start
+      and each.page.number < @periods.number_of(each.stay.until)
+      and each.page.number + (@closed.size - index) <= @open.number
+  }
+  claim every index in 1..@closed.size {
+    @closed[index - 1].stay.until == @closed[index].page.start
+  }
+  claim if @closed.last() is some(last) { last.stay.until == @open.start }
+
+  // No page is dropped while there's room for it.
+  claim @closed.size == @periods.keep
+    or @first_start == if @closed.first() is some(first) { first.page.start } else { @open.start }
 
 internal fn Ledger.new(periods: Periods, first_report: Moment) -> Ledger<State> {
-  number = periods.number_of(first_report)
+  start: ProofOnly<Moment> = proof_only(first_report)
   Ledger {
     periods,
     closed: Deque(),
-    open: Page { number, states_reported: 1 },
-    open_period: periods.numbered(number),
+    open: Page { number: periods.number_of(first_report), start },
+    open_period: periods.holding(first_report),
+    first_start: start,
+    latest_start: start,
   }
 }
 
 internal fn Ledger.record(edit self, from: State, to: State, change: Change) {
-  proved require change.ended.kind != :ongoing
+  proved require change.ended.kind != :ongoing, change.ended.since == @latest_start
 
-  if @open_period.has(change.ended.until) {
+  claim @latest_start == change.ended.until and @first_start == old @first_start
+  claim identical(@periods, old @periods)
+
+  at = change.ended.until
+  if @open_period.has(at) {
     @open.tally.add_stay(from, change.ended)
   } else {
-    number = @periods.number_of(change.ended.until)
-    var page = replace(edit @open, Page { number, states_reported: change.states_reported })
+    next = Page<State> { number: @periods.number_of(at), start: proof_only(at) }
+    var page = replace(edit @open, next)
     page.tally.pack()
     if @closed.size == @periods.keep { @closed.pop_front() }
     @closed.push_back(Box.of(ClosedPage { page, state: from, stay: change.ended }))
-    @open_period = @periods.numbered(number)
+    @open_period = @periods.holding(at)
   }
 
   if change.is_move { @open.tally.add_move(from, to) }
   if change.is_failure { @open.failures += 1 }
   @open.states_reported = change.states_reported
+  @latest_start = proof_only(at)
 }
 
 // Sums up a period that's on offer, apart from its failures. `state` and `stay` are the latest
 // visit.
-internal fn Ledger.summary(self, number: Int, state: State, stay: Stay) -> Summary<State> {
-  period = @periods.numbered(number)
+internal fn Ledger.summary(self, during: Moment, state: State, stay: Stay) -> Summary<State> {
+  proved require stay.since == @latest_start, @periods.is_on_offer(during, stay.until)
+
+  claim result.span == Elapsed.from(@periods.holding(during).overlap(@first_start, stay.until))
+
+  number = @periods.number_of(during)
+  period = @periods.holding(during)
   index = @closed_before(number)
   var summary = Summary<State>.new()
   if @closed.get(index - 1) is some(earlier) {
@@ -97,4 +138,12 @@ internal fn Ledger.last_page_by(self, number: Int) -> read Page<State>? {
 // How many of the closed pages are for periods before this one.
 fn Ledger.closed_before(self, number: Int) -> Int {
   @closed.size.partition_point(index => @closed[index].page.number < number)
+}
+
+// Whether the page covers the time from its start until a moment in the same period.
+spec fn Page.reaches(self, end: Moment, periods: Periods) -> Bool {
+  @start <= end
+    and periods.number_of(@start) == @number
+    and periods.number_of(end) == @number
+    and @tally.span == Elapsed.from(end - @start)
 }

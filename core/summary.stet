@@ -221,6 +221,8 @@ internal fn Summary.add_visit(edit self, state: State, kind: VisitKind, length: 
 
 // Adds the part of a visit, and of the silence after it, that lies in a period.
 internal fn Summary.add_part(edit self, state: State, stay: Stay, period: Period) {
+  claim @span == old @span + Elapsed.from(period.overlap(stay.since, stay.until))
+
   if stay.totals_in(period) is some(totals) {
     @states.get_or_insert(state, StateTotals {}).add(totals)
     @span += totals.time()

@@ -39,6 +39,9 @@ pub type Timeline<State: Key + Copy + Owned> {
 }
   claim @first_report <= @visit.since <= @latest_report
   claim @past.span == Elapsed.from(@visit.since - @first_report)
+  claim if @ledger is some(ledger) {
+    ledger.first_start == @first_report and ledger.latest_start == @visit.since
+  }
 
 // Begins with an entity's first report. Nobody saw that visit start. If `expires_after` is none,
 // each report holds until the next, which suits a source that only reports changes. Failures are
@@ -53,6 +56,7 @@ pub fn Timeline.new(
 ) -> Timeline<State> {
   claim result.first_report == at and result.latest_report == at
   claim result.expires_after == expires_after
+  claim identical(result.chosen_periods(), periods)
   claim result.visit == Visit { state, since: at, start_was_seen: false }
   claim result.past.states.is_empty() and result.past.moves.is_empty()
 
@@ -91,6 +95,7 @@ pub fn Timeline.report(edit self, state: State, at: Moment) fails OutOfOrder {
   claim if fails OutOfOrder(refusal) { refusal == OutOfOrder { at, latest_report: @latest_report } }
   claim if fails { identical(self, old self) } else { @latest_report == at }
   claim @first_report == old @first_report and @expires_after == old @expires_after
+  claim identical(@chosen_periods(), (old self).chosen_periods())
 
   spec silence = (old self).silence_until(at)
   spec is_move = silence == 0s and state != old @visit.state
@@ -204,6 +209,9 @@ pub fn Timeline.summary(self, at: Moment) -> Summary<State> fails OutOfOrder {
 
 // The period that holds `at`, and those before it that are kept, oldest first.
 pub fn Timeline.periods_on_offer(self, at: Moment) -> List<Period> fails OutOfOrder {
+  claim fails == (at < @latest_report)
+  claim if succeeds { result == (@chosen_periods()?.on_offer(at) else []) }
+
   @check_order(at)
   @ledger?.periods.on_offer(at) else []
 }
@@ -211,13 +219,21 @@ pub fn Timeline.periods_on_offer(self, at: Moment) -> List<Period> fails OutOfOr
 // Sums up the period that holds `during`, as of `at`. Like `summary`, it closes nothing.
 pub fn Timeline.period_summary(self, during: Moment, at: Moment) -> Summary<State>
     fails OutOfOrder | NotOnOffer {
+  claim (fails OutOfOrder) == (at < @latest_report)
+  claim succeeds == (at >= @latest_report and @chosen_periods()?.is_on_offer(during, at) == true)
+
+  // Summary's own claims say that the states' times and the unknown time add up to this.
+  claim if succeeds and @chosen_periods() is some(periods) {
+    result.span == Elapsed.from(periods.holding(during).overlap(@first_report, at))
+  }
+
   @check_order(at)
   ledger = @ledger else fail NotOnOffer { during, at }
   if not ledger.periods.is_on_offer(during, at) { fail NotOnOffer { during, at } }
 
   number = ledger.periods.number_of(during)
   page = ledger.last_page_by(number) else return Summary.new()
-  var summary = ledger.summary(number, @visit.state, @stay_until(at))
+  var summary = ledger.summary(during, @visit.state, @stay_until(at))
 
   // Whether a report is a failure depends on those before the period too. So the count comes with
   // the role of every state that had been reported, and not just of the period's own.
@@ -260,6 +276,8 @@ fn Timeline.check_order(self, at: Moment) fails OutOfOrder {
 }
 
 // The claims above are written in terms of these definitions.
+
+pub spec fn Timeline.chosen_periods(self) -> Periods? { @ledger?.periods }
 
 // How much of the time until `at` is beyond the latest report's lifetime.
 spec fn Timeline.silence_until(self, at: Moment) -> Duration {

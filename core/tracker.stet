@@ -18,6 +18,7 @@ pub type Tracker<Entity: Key + Copy + Owned, State: Key + Copy + Owned> {
   claim every _, timeline in @timelines {
     identical(timeline.counter?.roles.role_of, @given_roles())
   }
+  claim every _, timeline in @timelines { identical(timeline.chosen_periods(), @periods) }
 
 // If `expires_after` is none, each report holds until its entity's next one. Failures are only
 // counted if it's given `role_of`, and there are only figures by period if it's given `periods`.
@@ -27,7 +28,7 @@ pub fn Tracker.new(
   periods: Periods? = none,
 ) -> Tracker<Entity, State> {
   claim result.expires_after == expires_after and result.timelines.is_empty()
-  claim identical(result.given_roles(), role_of)
+  claim identical(result.given_roles(), role_of) and identical(result.periods, periods)
 
   Tracker { expires_after, roles: share_roles(role_of), periods, timelines: Map() }
 }
@@ -116,6 +117,9 @@ pub fn Tracker.total(self, at: Moment) -> Summary<State> fails OutOfOrder {
 
 // The period that holds `at`, and those before it that are kept, oldest first.
 pub fn Tracker.periods_on_offer(self, at: Moment) -> List<Period> fails OutOfOrder {
+  claim fails == any _, timeline in @timelines { at < timeline.latest_report }
+  claim if succeeds { result == (@periods?.on_offer(at) else []) }
+
   @check_order(at)
   @periods?.on_offer(at) else []
 }
@@ -124,6 +128,18 @@ pub fn Tracker.periods_on_offer(self, at: Moment) -> List<Period> fails OutOfOrd
 // has never reported.
 pub fn Tracker.period_summary(self, entity: Entity, during: Moment, at: Moment) -> Summary<State>?
     fails OutOfOrder | NotOnOffer {
+  spec is_early = @timelines.get(entity) is some(timeline) and at < timeline.latest_report
+
+  claim (fails OutOfOrder) == is_early
+  claim succeeds == (not is_early and @periods?.is_on_offer(during, at) == true)
+  claim if succeeds {
+    if @timelines.get(entity) is some(timeline) {
+      identical(result, some(timeline.period_summary(during, at)))
+    } else {
+      result is none
+    }
+  }
+
   if @timelines.get(entity) is some(timeline) { return timeline.period_summary(during, at) }
   @check_offer(during, at)
   none
@@ -132,6 +148,11 @@ pub fn Tracker.period_summary(self, entity: Entity, during: Moment, at: Moment) 
 // Pools all the entities' summaries of the period that holds `during`, as of `at`.
 pub fn Tracker.period_total(self, during: Moment, at: Moment) -> Summary<State>
     fails OutOfOrder | NotOnOffer {
+  spec is_early = any _, timeline in @timelines { at < timeline.latest_report }
+
+  claim (fails OutOfOrder) == is_early
+  claim succeeds == (not is_early and @periods?.is_on_offer(during, at) == true)
+
   @check_order(at)
   @check_offer(during, at)
 
