@@ -258,6 +258,35 @@ pub fn listed_period(
   (period, summary)
 }
 
+// Once an entity has reported later than a period's end, its figures for that period are the same
+// after another report, whenever you ask. It's still settled, so that goes for any number of
+// reports.
+pub fn effect_on_settled_period(
+  edit timeline: Timeline<Int>,
+  during: Moment,
+  asked: Moment,
+  report: (Int, Moment),
+  asked_again: Moment,
+  roles: RoleLists,
+) -> Effect {
+  spec is_settled = (old timeline).is_settled(during, asked)
+
+  claim if succeeds and is_settled { timeline.is_settled(during, asked_again) }
+  claim if succeeds and is_settled {
+    every move: (Int, Int) { result.after.figures(move) == result.before.figures(move) }
+  }
+
+  claim if succeeds
+      and is_settled
+      and (old timeline).has_roles(state => listed_role(state, roles)) {
+    failures_of(result.before, roles) is some(count) and failures_of(result.after, roles) == count
+  }
+
+  before = timeline.period_summary(during, asked)
+  timeline.report(report.0, report.1)
+  Effect { before, after: timeline.period_summary(during, asked_again) }
+}
+
 // A function that takes another is only proved for those that it's given, so this gives it any
 // choice of roles that two lists can make.
 pub fn judge(summary: Summary<Int>, healthy: [Int], excused: [Int]) -> Reliability {

@@ -11,6 +11,9 @@ import ./core/summary
 import ./core/timeline
 import ./core/tracker
 import ./core/visits
+import ./core/figures
+
+pub type Figures = figures.Figures
 
 pub type BadPeriods = periods.BadPeriods
 pub type Crossing = visits.Crossing

@@ -5,6 +5,7 @@
 // takes no longer for crossing more boundaries.
 
 import ./elapsed { Elapsed }
+import ./figures { Figures }
 import ./periods { Period, Periods }
 import ./stay { Stay }
 import ./summary { Summary }
@@ -58,6 +59,9 @@ internal type Ledger<State: Key + Copy + Owned> {
       and each.page.number < @periods.number_of(each.stay.until)
       and each.page.number + (@closed.size - index) <= @open.number
   }
+  claim every later in 0..@closed.size {
+    every earlier in 0..later { @closed[earlier].page.number < @closed[later].page.number }
+  }
   claim every index in 1..@closed.size {
     @closed[index - 1].stay.until == @closed[index].page.start
   }
@@ -85,22 +89,84 @@ internal fn Ledger.record(edit self, from: State, to: State, change: Change) {
   claim @latest_start == change.ended.until and @first_start == old @first_start
   claim identical(@periods, old @periods)
 
-  at = change.ended.until
-  if @open_period.has(at) {
-    @open.tally.add_stay(from, change.ended)
+  // Each period that's still on offer gains its part of the stay, and the report's own period gains
+  // the move and the failure.
+  claim every during: Moment {
+    if @periods.is_on_offer(during, change.ended.until) {
+      period = @periods.holding(during)
+      every move: (State, State) {
+        is_counted = change.is_move and move == (from, to) and period.has(change.ended.until)
+        added = Figures {
+          ..Figures.of_stay(change.ended, period, move.0 == from),
+          move_count: Int(is_counted),
+        }
+
+        @figures(during, move) == (old self).figures(during, move).plus(added)
+      }
+    }
+  }
+
+  claim every during: Moment {
+    if @periods.is_on_offer(during, change.ended.until) {
+      is_counted = change.is_failure and @periods.holding(during).has(change.ended.until)
+      @failures(during) == (old self).failures(during) + Int(is_counted)
+    }
+  }
+
+  if @open_period.has(change.ended.until) {
+    @extend_page(from, change.ended)
   } else {
-    next = Page<State> { number: @periods.number_of(at), start: proof_only(at) }
-    var page = replace(edit @open, next)
-    page.tally.pack()
-    if @closed.size == @periods.keep { @closed.pop_front() }
-    @closed.push_back(Box.of(ClosedPage { page, state: from, stay: change.ended }))
-    @open_period = @periods.holding(at)
+    @turn_page(from, change.ended)
   }
 
   if change.is_move { @open.tally.add_move(from, to) }
   if change.is_failure { @open.failures += 1 }
   @open.states_reported = change.states_reported
-  @latest_start = proof_only(at)
+}
+
+fn Ledger.extend_page(edit self, state: State, stay: Stay) {
+  proved require stay.kind != :ongoing, stay.since == @latest_start, @open_period.has(stay.until)
+
+  claim @latest_start == stay.until and @first_start == old @first_start
+  claim identical(@periods, old @periods)
+  claim every during: Moment {
+    if @periods.is_on_offer(during, stay.until) { @has_gained(old self, during, state, stay) }
+  }
+
+  @open.tally.add_stay(state, stay)
+  @latest_start = proof_only(stay.until)
+}
+
+// Closes the open page with its last visit, and opens one where the next visit begins.
+fn Ledger.turn_page(edit self, state: State, stay: Stay) {
+  proved require stay.since == @latest_start, not @open_period.has(stay.until)
+
+  claim @latest_start == stay.until and @first_start == old @first_start
+  claim identical(@periods, old @periods)
+  claim every during: Moment {
+    if @periods.is_on_offer(during, stay.until) { @has_gained(old self, during, state, stay) }
+  }
+
+  next = Page<State> { number: @periods.number_of(stay.until), start: proof_only(stay.until) }
+  var page = replace(edit @open, next)
+  page.tally.pack()
+  if @closed.size == @periods.keep { @closed.pop_front() }
+  @closed.push_back(Box.of(ClosedPage { page, state, stay }))
+  @open_period = @periods.holding(stay.until)
+  @latest_start = proof_only(stay.until)
+
+  spec dropped = Int(old @closed.size == @periods.keep)
+  prove every index in 0..@closed.size - 1 {
+    identical(@closed[index], (old self).closed[index + dropped])
+  }
+
+  prove every number: Int {
+    if @open.number - number < @periods.keep {
+      @closed_before(number)
+          == (old self).closed_before(number) - dropped + Int(old @open.number < number)
+        and (dropped == 0 or @closed_before(number) > 0)
+    }
+  }
 }
 
 // Sums up a period that's on offer, apart from its failures. `state` and `stay` are the latest
@@ -109,6 +175,10 @@ internal fn Ledger.summary(self, during: Moment, state: State, stay: Stay) -> Su
   proved require stay.since == @latest_start, @periods.is_on_offer(during, stay.until)
 
   claim result.span == Elapsed.from(@periods.holding(during).overlap(@first_start, stay.until))
+  claim every move: (State, State) {
+    latest = Figures.of_stay(stay, @periods.holding(during), move.0 == state)
+    result.figures(move) == @figures(during, move).plus(latest)
+  }
 
   number = @periods.number_of(during)
   period = @periods.holding(during)
@@ -119,13 +189,19 @@ internal fn Ledger.summary(self, during: Moment, state: State, stay: Stay) -> Su
   }
 
   if @closed.get(index) is some(own) and own.page.number == number {
-    summary.add(Summary.from_tally(own.page.tally))
+    summary.add_tally(own.page.tally)
     summary.add_part(own.state, own.stay, period)
   }
 
-  if @open.number == number { summary.add(Summary.from_tally(@open.tally)) }
+  if @open.number == number { summary.add_tally(@open.tally) }
   summary.add_part(state, stay, period)
   summary
+}
+
+// The failures that were shown by the reports in a period that's on offer.
+internal fn Ledger.failures(self, during: Moment) -> Int {
+  number = @periods.number_of(during)
+  if @last_page_by(number) is some(page) and page.number == number { page.failures } else { 0 }
 }
 
 // A period's own page, or else the last one before it. For a period that's on offer, there's one
@@ -137,7 +213,30 @@ internal fn Ledger.last_page_by(self, number: Int) -> read Page<State>? {
 
 // How many of the closed pages are for periods before this one.
 fn Ledger.closed_before(self, number: Int) -> Int {
+  claim 0 <= result <= @closed.size
+  claim every index in 0..@closed.size { (index < result) == (@closed[index].page.number < number) }
+
   @closed.size.partition_point(index => @closed[index].page.number < number)
+}
+
+// What the pages hold for a period, which is everything but the latest visit.
+internal spec fn Ledger.figures(self, during: Moment, move: (State, State)) -> Figures {
+  number = @periods.number_of(during)
+  period = @periods.holding(during)
+  index = @closed_before(number)
+  carried = if @closed.get(index - 1) is some(earlier) {
+    Figures.of_stay(earlier.stay, period, move.0 == earlier.state)
+  } else {
+    Figures {}
+  }
+
+  if @open.number == number { return carried.plus(@open.tally.figures(move)) }
+  if @closed.get(index) is some(own) and own.page.number == number {
+    last = Figures.of_stay(own.stay, period, move.0 == own.state)
+    return carried.plus(own.page.tally.figures(move)).plus(last)
+  }
+
+  carried
 }
 
 // Whether the page covers the time from its start until a moment in the same period.
@@ -146,4 +245,18 @@ spec fn Page.reaches(self, end: Moment, periods: Periods) -> Bool {
     and periods.number_of(@start) == @number
     and periods.number_of(end) == @number
     and @tally.span == Elapsed.from(end - @start)
+}
+
+// Whether a period has what it had before, and its part of one more stay.
+spec fn Ledger.has_gained(
+  self,
+  before: Ledger<State>,
+  during: Moment,
+  state: State,
+  stay: Stay,
+) -> Bool {
+  @failures(during) == before.failures(during) and every move: (State, State) {
+    part = Figures.of_stay(stay, @periods.holding(during), move.0 == state)
+    @figures(during, move) == before.figures(during, move).plus(part)
+  }
 }

@@ -3,6 +3,7 @@
 
 import ./elapsed { Elapsed }
 import ./failures { FailureCount, FailureCounter, Role }
+import ./figures { Figures }
 import ./periods { Period }
 import ./stay { Stay }
 import ./tally { Tally }
@@ -56,6 +57,8 @@ pub data NextState<State: Key + Copy + Owned> { state: State, count: Int, share:
 
 // A summary of no entities, to add others to.
 pub fn Summary.new() -> Summary<State> {
+  claim every move: (State, State) { result.figures(move) == Figures {} }
+
   Summary {
     span: 0,
     unknown: 0,
@@ -222,6 +225,14 @@ internal fn Summary.add_visit(edit self, state: State, kind: VisitKind, length: 
 // Adds the part of a visit, and of the silence after it, that lies in a period.
 internal fn Summary.add_part(edit self, state: State, stay: Stay, period: Period) {
   claim @span == old @span + Elapsed.from(period.overlap(stay.since, stay.until))
+  claim every move: (State, State) {
+    @figures(move) == (old self).figures(move).plus(Figures.of_stay(stay, period, move.0 == state))
+  }
+
+  // These two steps keep the search short.
+  prove Figures.of_stay(stay, period, false) == Figures { unknown: i128(stay.silence_in(period)) }
+  prove Figures.of_stay(stay, period, true)
+    == Figures.of(stay.totals_in(period) else StateTotals {}, i128(stay.silence_in(period)), 0)
 
   if stay.totals_in(period) is some(totals) {
     @states.get_or_insert(state, StateTotals {}).add(totals)
@@ -229,6 +240,15 @@ internal fn Summary.add_part(edit self, state: State, stay: Stay, period: Period
   }
 
   @add_unknown(stay.silence_in(period))
+}
+
+internal fn Summary.add_tally(edit self, tally: Tally<State>) {
+  claim @span == old @span + tally.span
+  claim every move: (State, State) {
+    @figures(move) == (old self).figures(move).plus(tally.figures(move))
+  }
+
+  @add(Summary.from_tally(tally))
 }
 
 internal fn Summary.add_unknown(edit self, length: Elapsed) {
@@ -250,6 +270,15 @@ fn Summary.add_moves(edit self, from: State, to: State, count: Int) {
   edit seen = @moves.get_or_insert((from, to), 0)
   if seen == 0 { @exits.get_or_insert(from, Set()).add(to) }
   seen += count
+}
+
+// The figures of a move, and of the state that it's from.
+pub spec fn Summary.figures(self, move: (State, State)) -> Figures {
+  opaque
+
+  claim result.longest_stay >= 0
+
+  Figures.of(@of(move.0), i128(@unknown), @move_count(move.0, move.1))
 }
 
 // The role that a state had when the failures were counted, if they were and it was reported.

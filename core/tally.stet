@@ -2,8 +2,10 @@
 // one for each entity and one for each of its pages, so it holds no more than it has to.
 
 import ./elapsed { Elapsed }
+import ./figures { Figures }
 import ./stay { Stay }
 import ./visits { StateTotals, Visits }
+import ./periods { Period }
 
 internal data EndedVisits { complete: Visits = Visits {}, partial: Visits = Visits {} }
 
@@ -37,6 +39,14 @@ internal fn Tally.add_stay(edit self, state: State, stay: Stay) {
 
   claim @of(state).has_one_more((old self).of(state), stay.kind, stay.length())
   claim every other: State { other == state or @of(other) == (old self).of(other) }
+  claim every period: Period {
+    if period.has(stay.since) and period.has(stay.until) {
+      every move: (State, State) {
+        @figures(move)
+          == (old self).figures(move).plus(Figures.of_stay(stay, period, move.0 == state))
+      }
+    }
+  }
 
   edit visits = @states.get_or_insert(state, EndedVisits {})
   visit = Visits.one(stay.length())
@@ -48,6 +58,10 @@ internal fn Tally.add_stay(edit self, state: State, stay: Stay) {
 internal fn Tally.add_move(edit self, from: State, to: State) {
   claim every move: (State, State) {
     (@moves.get(move) else 0) == (old @moves.get(move) else 0) + Int(move == (from, to))
+  }
+
+  claim every move: (State, State) {
+    @figures(move) == (old self).figures(move).plus(Figures { move_count: Int(move == (from, to)) })
   }
 
   edit seen = @moves.get_or_insert((from, to), 0)
@@ -78,6 +92,8 @@ internal fn Tally.exits(self) -> Map<State, Set<State>> {
 
 // Frees all that it can, for a tally that has stopped growing.
 internal fn Tally.pack(edit self) {
+  claim every move: (State, State) { @figures(move) == (old self).figures(move) }
+
   @cached_exits = none
   @states.shrink_to_fit()
   @moves.shrink_to_fit()
@@ -85,6 +101,14 @@ internal fn Tally.pack(edit self) {
 
 internal spec fn Tally.of(self, state: State) -> StateTotals {
   (@states.get(state) else EndedVisits {}).totals()
+}
+
+internal spec fn Tally.figures(self, move: (State, State)) -> Figures {
+  opaque
+
+  claim result.longest_stay >= 0
+
+  Figures.of(@of(move.0), i128(@unknown), @moves.get(move) else 0)
 }
 
 // Whether the exits list each move, and nothing else.

@@ -2,6 +2,7 @@
 
 import ./elapsed { Elapsed }
 import ./failures { FailureCounter, Role, Roles, failures_in, last_unexcused_role, share_roles }
+import ./figures { Figures }
 import ./ledger { Change, Ledger }
 import ./periods { NotOnOffer, Period, Periods }
 import ./stay { Stay }
@@ -131,6 +132,16 @@ pub fn Timeline.report(edit self, state: State, at: Moment) fails OutOfOrder {
     }
   }
 
+  // A period that ended before the previous report is left as it was.
+  claim every during: Moment {
+    if succeeds and (old self).is_settled(during, at) {
+      @period_failures(during) == (old self).period_failures(during)
+        and every move: (State, State) {
+          @reported_figures(during, move) == (old self).reported_figures(during, move)
+        }
+    }
+  }
+
   @check_order(at)
 
   is_failure = if edit @counter is some(counter) { counter.report(state) } else { false }
@@ -227,17 +238,27 @@ pub fn Timeline.period_summary(self, during: Moment, at: Moment) -> Summary<Stat
     result.span == Elapsed.from(periods.holding(during).overlap(@first_report, at))
   }
 
+  // Once a period is settled, the moment of asking makes no difference to it.
+  claim if succeeds and @is_settled(during, at) {
+    every move: (State, State) { result.figures(move) == @reported_figures(during, move) }
+  }
+
+  claim if succeeds and @counter is some(counter) {
+    result.failures?.count == @period_failures(during) and every state: State {
+      (result.counted_role(state) else counter.roles.role_of(state)) == counter.roles.role_of(state)
+    }
+  }
+
   @check_order(at)
   ledger = @ledger else fail NotOnOffer { during, at }
   if not ledger.periods.is_on_offer(during, at) { fail NotOnOffer { during, at } }
 
-  number = ledger.periods.number_of(during)
-  page = ledger.last_page_by(number) else return Summary.new()
+  page = ledger.last_page_by(ledger.periods.number_of(during)) else return Summary.new()
   var summary = ledger.summary(during, @visit.state, @stay_until(at))
 
   // Whether a report is a failure depends on those before the period too. So the count comes with
   // the role of every state that had been reported, and not just of the period's own.
-  count = if page.number == number { page.failures } else { 0 }
+  count = ledger.failures(during)
   summary.set_failures(@counter.map(counter => {
     FailureCounter { ..counter, count }.total(@first_states(page.states_reported))
   }))
@@ -278,6 +299,35 @@ fn Timeline.check_order(self, at: Moment) fails OutOfOrder {
 // The claims above are written in terms of these definitions.
 
 pub spec fn Timeline.chosen_periods(self) -> Periods? { @ledger?.periods }
+
+// Whether a period ended before the latest report, and is still on offer as of `at`.
+pub spec fn Timeline.is_settled(self, during: Moment, at: Moment) -> Bool {
+  periods = @chosen_periods() else return false
+  periods.is_on_offer(during, at)
+    and periods.holding(during).end is some(end)
+    and end < @latest_report
+}
+
+// A period's figures as of the latest report.
+pub spec fn Timeline.reported_figures(self, during: Moment, move: (State, State)) -> Figures {
+  opaque
+
+  ledger = @ledger else return Figures {}
+  period = ledger.periods.holding(during)
+  latest = Figures.of_stay(@stay_until(@latest_report), period, move.0 == @visit.state)
+  ledger.figures(during, move).plus(latest)
+}
+
+spec fn Timeline.period_failures(self, during: Moment) -> Int {
+  opaque
+
+  @ledger?.failures(during) else 0
+}
+
+pub spec fn Timeline.has_roles(self, role_of: fn(State) -> Role) -> Bool {
+  counter = @counter else return false
+  every state: State { counter.roles.role_of(state) == role_of(state) }
+}
 
 // How much of the time until `at` is beyond the latest report's lifetime.
 spec fn Timeline.silence_until(self, at: Moment) -> Duration {

@@ -124,7 +124,7 @@ internal spec fn StateTotals.is_possible(self) -> Bool {
 // Whether there's a visit of some kind, or a part of one that crossed a boundary.
 internal spec fn StateTotals.has_visits(self) -> Bool { @exact_count() > 0 or @exact_time() > 0 }
 
-spec fn StateTotals.exact_count(self) -> Int {
+internal spec fn StateTotals.exact_count(self) -> Int {
   @complete.count + @partial.count + @ongoing.count + @crossing.count
 }
 
