@@ -37,11 +37,41 @@ fn main() {
 
 demo/main.stet is a longer example.
 
+## A report by shift
+
+Choose periods when you make the tracker, and you get the same figures for each shift, day or month.
+This also needs `Periods` in the import.
+
+```stet
+fn main() {
+  today = Moment.from_seconds(1_800_000_000)  // 2027-01-15, at 08:00 UTC
+  shifts = Periods.repeating(8h, start: today, keep: 3)
+  var tracker = Tracker<Text, Machine>.new(expires_after: none, role_of, periods: shifts)
+  tracker.report("press", :running, today - 90 * 24h)
+  tracker.report("press", :broken, today + 1h)
+  tracker.report("press", :running, today + 5h)
+
+  now = today + 9h
+  for shift in tracker.periods_on_offer(now) {
+    summary = tracker.period_total(shift.first_moment(), now)
+    share = Reliability(summary, role_of).availability() else continue
+    Console.print("{shift.first_moment()}: {share} of {summary.span}")
+  }
+}
+```
+
+```text
+2027-01-15T00:00:00.000Z: 1 of 8h
+2027-01-15T08:00:00.000Z: 0.5 of 8h
+2027-01-15T16:00:00.000Z: 1 of 1h
+```
+
 ## Calls
 
 Entities and states can be of any type that can be kept as a Map's key, such as a variant, a number,
 a Text or a record of those. Floats can't. The package reads no clock, and keeps no reports, so its
-memory only grows with the entities, and the different states and moves that each has had.
+memory only grows with the entities, the different states and moves that each has had, and the
+number of periods that you keep.
 
 | Call | What it does |
 |-|-|
@@ -55,8 +85,14 @@ memory only grows with the entities, and the different states and moves that eac
 | `summary.of(state)`, `summary.states` | A state's `time()`, `visit_count()`, `longest_stay()` and `mean_visit()`. |
 | `summary.moves`, `summary.move_count(from, to)` | The table of moves. |
 | `summary.next_states(from)` | What followed a state, commonest first, with counts and shares. |
-| `Summary.new()`, `summary.add(other)` | Pools a group of your choice. |
+| `Summary.new()`, `summary.add(other)` | Pools entities and periods of your choice. |
 | `Reliability(summary, role_of)` | Gives `availability()`, `mean_time_between_failures()` and what they come from. |
+| `Periods.repeating(length, start, keep)` | Periods of one length, in both directions from `start`. Pass them to either `new` as `periods`. |
+| `Periods.between(boundaries, keep)` | Months, local days or uneven shifts. There's also a period before the first boundary, and one after the last. |
+| `tracker.periods_on_offer(at)` | Lists them oldest first. Each has a `start` and an `end`, which are none if it has no limit, and a `first_moment()` to name it by. |
+| `tracker.period_summary(entity, during, at)` | Sums up one entity in the period that holds `during`, as of `at`, or is none if it never reported. |
+| `tracker.period_total(during, at)` | Pools all the entities in that period. |
+| `timeline.periods_on_offer(at)`, `timeline.period_summary(during, at)` | The same for a Timeline. |
 
 `new` keeps its `role_of`, so that has to be a named function or a table, or a call such as
 `role_in(_, settings)`. `Reliability` takes a name or a closure.
@@ -94,12 +130,35 @@ too long for a Duration. It prints as `1h 30m`, and has `float_hours()`, `float_
   state that it reported now has another role. Roles may differ for states that it never reported.
   A count of zero means that there were no failures.
 
+## How periods count
+
+- **Choosing.** A period includes its start, and not its end. A length that isn't above zero,
+  boundaries that don't strictly rise, or a `keep` below 1 fails with `BadPeriods`.
+- **Asking.** The period that holds `at`, so far, and the `keep - 1` before it are on offer. Any
+  other fails with `NotOnOffer`. An `at` that's too early fails with `OutOfOrder`, as for a summary.
+- **Time** is cut at the boundaries. An entity adds nothing before its first report.
+- **A visit that crosses a boundary** is still one visit.
+  - It's counted in the period where it began, so a state can have time but no visits.
+  - If it's complete, its whole length goes into the mean of the last period where it had time. One
+    of no length goes where it began.
+  - In each period where it had time, it's a stay from its own start to the end of its time there.
+    So a longest stay can be longer than the period.
+  - It's only in the `complete`, `partial` or `ongoing` group of that last period, at its whole
+    length. So use `time()` and `visit_count()`, and don't add up the groups. The difference is in
+    `crossing`, and can be negative.
+- **Moves, failures, `down_after_excused` and `found_down`** belong to the period of the report that
+  shows them, even if the report before is in a period that's no longer kept.
+- **The overall figures** still cover the whole history.
+- **Cost.** Only a period in which a visit began takes any memory. A year of shifts for 500 machines
+  that each change state hourly takes about 460 MB.
+
 ## What's proved
 
 For each entity, whether you follow it with a Timeline or a Tracker:
 
 - Time in all states plus unknown time equals the span exactly, and no time or count in a summary is
-  negative. The span runs from the entity's first report to the moment of the summary.
+  negative, apart from a period's `crossing`. The span runs from the entity's first report to the
+  moment of the summary.
 - A repeated state starts no visit unless the previous report had expired. Any other report starts
   exactly one.
 - A visit is complete if it began and ended with a move, and not otherwise. The average is of the
@@ -121,7 +180,7 @@ For several entities:
 
 For any summary:
 
-- `states` lists exactly the states that have had a visit.
+- `states` lists exactly the states that have had a visit, or in a period, a visit or some time.
 - `next_states` lists each state that followed, once, and no others. They come commonest first, each
   with its count, and that count divided by their total as its share.
 
@@ -145,6 +204,20 @@ For failures:
 - After `add`, a pool has a count for some roles exactly when both its parts do, and it's their sum.
   A tracker's `total` has the sum of its entities' counts, and is counted with the tracker's roles.
 
+For periods:
+
+- A choice of periods is refused exactly when it's bad. Each period runs from one boundary to the
+  next, and each moment is in just one.
+- The periods that are listed are exactly those on offer, oldest first. A question is refused as out
+  of order exactly when a summary or a total would be, and otherwise only if its period isn't on
+  offer.
+- In each period, an entity's time in all states plus unknown time equals exactly the part of its
+  span that lies in that period.
+- Once an entity has reported later than a period's end, neither another report nor the moment of
+  asking changes that period's times, visit counts, mean visits, longest stays or moves, or its
+  count of failures under the roles first given.
+- An entity stores the totals of at most `keep + 1` periods.
+
 ### Where the proofs stop
 
 They're checked for entities and states of Int, and for roles that are given by lists of states. The
@@ -155,6 +228,11 @@ lifetimes and roles. Another test runs 20 million reports from 100,000 entities.
 
 These are only tested:
 
+- that each visit, move and failure ends up in the right period, and that a period's count of
+  failures is right under other roles. A second minute-by-minute model checks these.
+- that pooling all of an entity's periods gives its overall summary, and that `period_total` pools
+  all the entities
+- that a report takes no longer if more periods are kept
 - that rounding keeps availability from 0 to 1, and gives exactly 1 if there was no down time
 - the order of `summary.states`, and of next states that tie
 - printing and converting an `Elapsed`
