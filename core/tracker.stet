@@ -62,6 +62,7 @@ pub fn Tracker.report(edit self, entity: Entity, state: State, at: Moment) fails
   }
 
   claim @expires_after == old @expires_after and identical(@given_roles(), (old self).given_roles())
+  claim identical(@periods, old @periods)
   claim every other: Entity {
     other == entity or identical(@timelines.get(other), (old self).timelines.get(other))
   }
@@ -191,6 +192,7 @@ pub fn Tracker.remove(edit self, entity: Entity) -> Timeline<State>? {
   claim identical(result, (old self).timelines.get(entity))
   claim not @timelines.has(entity)
   claim @expires_after == old @expires_after and identical(@given_roles(), (old self).given_roles())
+  claim identical(@periods, old @periods)
   claim every other: Entity {
     other == entity or identical(@timelines.get(other), (old self).timelines.get(other))
   }
