@@ -150,7 +150,8 @@ too long for a Duration. It prints as `1h 30m`, and has `float_hours()`, `float_
   shows them, even if the report before is in a period that's no longer kept.
 - **The overall figures** still cover the whole history.
 - **Cost.** Only a period in which a visit began takes any memory. A year of shifts for 500 machines
-  that each change state hourly takes about 460 MB.
+  that each change state hourly takes about 460 MB. Like a summary, reading a period takes time for
+  each different state that the entity had reported by then.
 
 ## What's proved
 
