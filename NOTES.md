@@ -1,7 +1,11 @@
 # Notes
 
 ## Open questions
-None.
+- Is it enough that a retirement can only go back as far as the entity's latest report? The ticket
+  lets the moment be past, but doesn't say what becomes of later reports that were already taken.
+  For now such a retirement is refused as out of order, and the refusal names the earliest moment
+  that would do. Taking those reports back would break rule 9. Even if they were only repeats, it
+  would change settled periods (rule 12), or else depend on the choice of periods (rule 13).
 
 ## Rules that must always hold
 1. For each entity, time in all states plus unknown time equals the observed span exactly.
@@ -9,7 +13,7 @@ None.
 3. A visit whose start or end wasn't seen stays out of average visit lengths.
 4. Nothing is made up about a silence: it's in no state, and no move is counted across it.
 5. Excused and unknown time count neither for availability nor against it.
-6. A report changes only its own entity, and one that's refused changes nothing.
+6. A report or a retirement changes only its own entity, and one that's refused changes nothing.
 7. Each change from healthy to down is exactly one failure. Putting excused visits or silences
    anywhere between an entity's reports never changes its count.
 8. A count of failures that's given is right for the roles that it's given for.
@@ -23,6 +27,8 @@ None.
 14. Memory may grow with the number of periods to keep, but not with the history. A report may take
     time for the periods that it crosses, up to that number, and otherwise takes no longer as that
     number grows.
+15. An entity adds no time of any kind, overall or to any period, after the moment of its
+    retirement.
 
 ## Other rules
 - A summary closes nothing. A report may still be dated before it, and so fill in time that it
@@ -48,7 +54,14 @@ None.
   a total is. The list includes periods from before the first report.
 - With no periods chosen, none is on offer.
 - An empty list of boundaries makes one period, which covers all time.
-- An entity's period from before its first report is the same as a summary of no entities. So it has
-  zero failures, even if the entity was given no roles.
-- Under other roles, a period has a count of failures if they agree on each state that the entity
-  had reported before that period's end.
+- An entity's period from before its first report, or after its retirement, is the same as a summary
+  of no entities. So it has zero failures under any roles, even if the entity was given none.
+- Under other roles, any other period has a count of failures if they agree on each state that the
+  entity had reported before that period's end.
+- A visit that's ended by retirement is partial, and stays out of the averages, since nobody saw how
+  long the state would have lasted.
+- A period that starts at the very moment of a retirement is after it, unless a report at that
+  moment began a visit. Then it has that visit, of no length, and any move or failure.
+- A retirement is shown as soon as it's entered, even if its moment is still to come.
+- A retirement can be moved, earlier or later, but not canceled. The figures are then as if it had
+  always had the new moment, though a report that was refused has to be given again.
