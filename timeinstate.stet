@@ -25,6 +25,7 @@ pub type OutOfOrder = timeline.OutOfOrder
 pub type Period = periods.Period
 pub type Periods = periods.Periods
 pub type Reliability = reliability.Reliability
+pub type Retired = timeline.Retired
 pub type Role = failures.Role
 pub type StateTotals = visits.StateTotals
 pub type Summary<State> = summary.Summary<State>

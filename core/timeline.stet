@@ -13,11 +13,18 @@ import ./visits { Crossing, StateTotals, VisitKind }
 // How long a report is believed, if no other follows it.
 pub type Lifetime = Duration where it > 0s
 
-// A report or a summary was dated before a report that has already been counted.
+// A report, a retirement or a summary was dated before a report that has already been counted.
 pub data OutOfOrder { at: Moment, latest_report: Moment }
 
 pub OutOfOrder is Shown {
   fn text(self) -> Text { "{@at} is before the latest report, at {@latest_report}" }
+}
+
+// A report was dated after its entity's retirement.
+pub data Retired { at: Moment, retired_at: Moment }
+
+pub Retired is Shown {
+  fn text(self) -> Text { "{@at} is after the retirement, at {@retired_at}" }
 }
 
 // The visit that the latest report belongs to.
@@ -28,6 +35,9 @@ pub type Timeline<State: Key + Copy + Owned> {
   pub readonly first_report: Moment,
   pub readonly latest_report: Moment,
   visit: Visit<State>,
+
+  // Where the observed span stops, which may be still to come. It's none until `retire` is called.
+  pub readonly retired_at: Moment?,
 
   // All that happened before that visit, apart from the failures.
   past: Tally<State>,
@@ -80,6 +90,7 @@ internal fn Timeline.with_shared_roles(
     first_report: at,
     latest_report: at,
     visit: Visit { state, since: at, start_was_seen: false },
+    retired_at: none,
     past: Tally.new(),
     counter,
     ledger: periods.map(chosen => Box.of(Ledger<State>.new(chosen, at))),
@@ -91,7 +102,7 @@ pub fn Timeline.latest_state(self) -> State { @visit.state }
 
 // Records that the entity was in a state at a moment. Reports with the same time count in the order
 // that they're given.
-pub fn Timeline.report(edit self, state: State, at: Moment) fails OutOfOrder {
+pub fn Timeline.report(edit self, state: State, at: Moment) fails OutOfOrder | Retired {
   claim fails == (at < old @latest_report)
   claim if fails OutOfOrder(refusal) { refusal == OutOfOrder { at, latest_report: @latest_report } }
   claim if fails { identical(self, old self) } else { @latest_report == at }
@@ -143,6 +154,7 @@ pub fn Timeline.report(edit self, state: State, at: Moment) fails OutOfOrder {
   }
 
   @check_order(at)
+  if @retired_at is some(retired_at) and at > retired_at { fail Retired { at, retired_at } }
 
   is_failure = if edit @counter is some(counter) { counter.report(state) } else { false }
   var stay = @stay_until(at)
@@ -164,7 +176,17 @@ pub fn Timeline.report(edit self, state: State, at: Moment) fails OutOfOrder {
   @latest_report = at
 }
 
-// Sums up the time from the first report to `at`. Later reports may still be dated before `at`.
+// Stops the observed span at a moment, and keeps the history. The moment can't be before the latest
+// report. Calling this again corrects it.
+pub fn Timeline.retire(edit self, at: Moment) fails OutOfOrder {
+  @check_order(at)
+
+  // The latest visit is left open, since a report or a correction may still change how it ends.
+  @retired_at = at
+}
+
+// Sums up the time from the first report to `at`, or to the retirement if that comes first. Later
+// reports may still be dated before `at`.
 pub fn Timeline.summary(self, at: Moment) -> Summary<State> fails OutOfOrder {
   claim fails == (at < @latest_report)
   claim if fails OutOfOrder(refusal) { refusal == OutOfOrder { at, latest_report: @latest_report } }
@@ -210,7 +232,7 @@ pub fn Timeline.summary(self, at: Moment) -> Summary<State> fails OutOfOrder {
 
   @check_order(at)
 
-  stay = @stay_until(at)
+  stay = @observed_stay(at)
   var summary = Summary.from_tally(@past)
   summary.add_visit(@visit.state, stay.kind, stay.length())
   summary.add_unknown(stay.silence())
@@ -253,8 +275,9 @@ pub fn Timeline.period_summary(self, during: Moment, at: Moment) -> Summary<Stat
   ledger = @ledger else fail NotOnOffer { during, at }
   if not ledger.periods.is_on_offer(during, at) { fail NotOnOffer { during, at } }
 
+  if @is_gone_before(ledger.periods.holding(during)) { return Summary.new() }
   page = ledger.last_page_by(ledger.periods.number_of(during)) else return Summary.new()
-  var summary = ledger.summary(during, @visit.state, @stay_until(at))
+  var summary = ledger.summary(during, @visit.state, @observed_stay(at))
 
   // Whether a report is a failure depends on those before the period too. So the count comes with
   // the role of every state that had been reported, and not just of the period's own.
@@ -282,6 +305,24 @@ fn Timeline.stay_until(self, at: Moment) -> Stay {
     seen_until: expiry else at,
     until: at,
   }
+}
+
+// The latest visit, as a summary at `at` shows it. Retirement cuts it short, so its end isn't seen.
+fn Timeline.observed_stay(self, at: Moment) -> Stay {
+  retired_at = @retirement_by(at) else return @stay_until(at)
+  Stay { ..@stay_until(retired_at), kind: :partial }
+}
+
+// Whether retirement leaves nothing for a period. One that starts at that very moment may still
+// have a visit of no length.
+fn Timeline.is_gone_before(self, period: Period) -> Bool {
+  @retirement_by(period.first_moment()) is not none and not period.has(@visit.since)
+}
+
+// The moment of retirement, if it has come by `at`.
+fn Timeline.retirement_by(self, at: Moment) -> Moment? {
+  retired_at = try @retired_at
+  if retired_at <= at { retired_at } else { none }
 }
 
 // When the latest report expired, if that was before `at`. It still holds at the very end of its

@@ -3,7 +3,7 @@
 import ./failures { Role, Roles, share_roles }
 import ./periods { NotOnOffer, Period, Periods }
 import ./summary { Summary }
-import ./timeline { Lifetime, OutOfOrder, Timeline }
+import ./timeline { Lifetime, OutOfOrder, Retired, Timeline }
 import ./visits { Crossing, VisitKind }
 
 pub type Tracker<Entity: Key + Copy + Owned, State: Key + Copy + Owned> {
@@ -35,7 +35,8 @@ pub fn Tracker.new(
 
 // Records that an entity was in a state at a moment. Each entity's reports have to be in order of
 // time, but one entity may be ahead of another.
-pub fn Tracker.report(edit self, entity: Entity, state: State, at: Moment) fails OutOfOrder {
+pub fn Tracker.report(edit self, entity: Entity, state: State, at: Moment)
+    fails OutOfOrder | Retired {
   claim fails == (old @timelines.get(entity) is some(before) and at < before.latest_report)
   claim if fails { identical(self, old self) }
   claim if fails OutOfOrder(refusal) {

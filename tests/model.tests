@@ -196,7 +196,7 @@ test "every summary agrees with the model" (
   for index, step in steps {
     clock += step.delay
     if refusal_of(kept.filter(report => report.entity == step.entity), clock) is some(refusal) {
-      expect tracker.report(step.entity, step.state, minute(clock)) fails refusal
+      expect tracker.report(step.entity, step.state, minute(clock)) fails OutOfOrder(refusal)
     } else {
       tracker.report(step.entity, step.state, minute(clock))
       kept.push(Report { entity: step.entity, state: step.state, at: clock })
