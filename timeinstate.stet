@@ -19,6 +19,7 @@ pub type BadPeriods = periods.BadPeriods
 pub type Crossing = visits.Crossing
 pub type Elapsed = elapsed.Elapsed
 pub type Lifetime = timeline.Lifetime
+pub type NeverReported = tracker.NeverReported
 pub type NextState<State> = summary.NextState<State>
 pub type NotOnOffer = periods.NotOnOffer
 pub type OutOfOrder = timeline.OutOfOrder

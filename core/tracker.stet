@@ -6,12 +6,19 @@ import ./summary { Summary }
 import ./timeline { Lifetime, OutOfOrder, Retired, Timeline }
 import ./visits { Crossing, VisitKind }
 
+// The entity to retire has never reported, or hasn't since it was removed.
+pub data NeverReported {}
+
+pub NeverReported is Shown {
+  fn text(self) -> Text { "an entity that never reported can't be retired" }
+}
+
 pub type Tracker<Entity: Key + Copy + Owned, State: Key + Copy + Owned> {
   expires_after: Lifetime?,
   roles: Frozen<Roles<State>>?,
   pub readonly periods: Periods?,
 
-  // Each entity that has reported.
+  // Each entity that has reported, retired or not.
   pub readonly timelines: Map<Entity, Timeline<State>>,
 }
   claim every _, timeline in @timelines { timeline.expires_after == @expires_after }
@@ -188,7 +195,17 @@ pub fn Tracker.latest_report(self) -> Moment? {
   @timelines.map((_, timeline) => timeline.latest_report).max()
 }
 
-// Forgets an entity, such as a machine that was retired, and returns its timeline.
+// Stops an entity's observed span at a moment, and keeps its history. The moment can't be before
+// its latest report. Calling this again corrects it.
+pub fn Tracker.retire(edit self, entity: Entity, at: Moment) fails NeverReported | OutOfOrder {
+  edit timeline = @timelines.get(entity) else fail NeverReported {}
+  timeline.retire(at)
+}
+
+// The moment of an entity's retirement, even if that's still to come, or none if it has none.
+pub fn Tracker.retired_at(self, entity: Entity) -> Moment? { @timelines.get(entity)?.retired_at }
+
+// Forgets an entity, with its history and any retirement, and returns its timeline.
 pub fn Tracker.remove(edit self, entity: Entity) -> Timeline<State>? {
   claim identical(result, (old self).timelines.get(entity))
   claim not @timelines.has(entity)

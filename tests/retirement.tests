@@ -1,5 +1,6 @@
 import timeinstate {
-  Lifetime, NotOnOffer, OutOfOrder, Periods, Reliability, Retired, StateTotals, Summary, Timeline,
+  Lifetime, NeverReported, NotOnOffer, OutOfOrder, Periods, Reliability, Retired, StateTotals,
+  Summary, Timeline, Tracker,
 }
 import ./helpers { Machine, minute, minutes, one_visit, role_of }
 
@@ -87,4 +88,112 @@ test "a failure at the very moment of retirement counts, even on a boundary" {
   expect last.span == 0 and last.of(:broken) == StateTotals { partial: one_visit(0) }
   expect last.move_count(:running, :broken) == 1 and judged(last).failures == 1
   expect press.period_summary(minute(180), minute(200)) == Summary<Machine>.new()
+}
+
+fn workshop(expires_after: Lifetime? = none) -> Tracker<Text, Machine> {
+  Tracker.new(expires_after, role_of, hours())
+}
+
+fn with_sold_press() -> Tracker<Text, Machine> {
+  var tracker = workshop()
+  tracker.report("press", :running, minute(0))
+  tracker.retire("press", minute(100))
+  tracker
+}
+
+fn with_repaired_press() -> Tracker<Text, Machine> {
+  var tracker = workshop(expires_after: 1h)
+  tracker.report("press", :running, minute(0))
+  tracker.report("press", :broken, minute(20))
+  for at in [50, 130] { tracker.report("press", :running, minute(at)) }
+  tracker
+}
+
+test "a retired entity is still listed, with the figures of a lone timeline" {
+  tracker = with_sold_press()
+  now = minute(each(100, 500))
+  summary = try tracker.summary("press", now)
+  expect summary.span == minutes(100) and summary.moves.is_empty()
+  expect summary.of(:running) == StateTotals { partial: one_visit(100) }
+  expect summary == retired_timeline([(0, :running)], retired_at: 100).summary(now)
+  expect tracker.timelines.keys() == ["press"] and tracker.retired_at("press") == minute(100)
+}
+
+test "a retired entity keeps its failures, and piles up no unknown time" {
+  var tracker = with_repaired_press()
+  tracker.retire("press", minute(150))
+
+  summary = try tracker.summary("press", minute(1000))
+  expect summary.span == minutes(150) and summary.unknown == minutes(20)
+  expect summary.of(:running).time() == minutes(100) and summary.of(:broken).time() == minutes(30)
+  expect judged(summary).failures == 1
+  expect judged(summary).mean_time_between_failures() == minutes(100)
+  expect summary.of(:broken).mean_visit() == minutes(30)
+}
+
+test "a retired entity stays in the totals, and adds nothing to later periods" {
+  var tracker = with_repaired_press()
+  for at in [140, 200] { tracker.report("lathe", :running, minute(at)) }
+  tracker.retire("press", minute(150))
+
+  now = minute(230)
+  total = tracker.total(now)
+  expect total.span == minutes(240) and total.of(:running).time() == minutes(190)
+  expect judged(total).failures == 1
+
+  during = tracker.period_total(minute(120), now)
+  expect during.span == minutes(70)
+  expect during.of(:running).time() == minutes(60) and during.unknown == minutes(10)
+
+  after = tracker.period_total(minute(180), now)
+  expect after.span == minutes(50) and after.of(:running).time() == minutes(50)
+
+  press = try tracker.period_summary("press", minute(180), now)
+  expect press.span == 0 and judged(press).failures == 0
+}
+
+test "a tracker takes reports up to a retirement, and says why it refuses a later one" {
+  var tracker = with_sold_press()
+  expect tracker.total(minute(40)).of(:running) == StateTotals { ongoing: one_visit(40) }
+  for at in [70, 100] { tracker.report("press", :running, minute(at)) }
+
+  refusal = Retired { at: minute(101), retired_at: minute(100) }
+  expect tracker.report("press", :broken, minute(101)) fails Retired(refusal)
+  expect "{refusal}"
+    == "1970-01-01T01:41:00.000Z is after the retirement, at 1970-01-01T01:40:00.000Z"
+
+  total = tracker.total(minute(200))
+  expect total.of(:running).time() == minutes(100) and judged(total).failures == 0
+}
+
+test "retiring again corrects the moment, to a later one or an earlier one" {
+  var tracker = with_sold_press()
+  now = minute(200)
+  tracker.retire("press", minute(160))
+  expect tracker.summary("press", now)?.span == minutes(160)
+  expect tracker.period_summary("press", minute(120), now)?.of(:running).time() == minutes(40)
+
+  tracker.retire("press", minute(30))
+  expect tracker.retired_at("press") == minute(30) and tracker.total(now).span == minutes(30)
+}
+
+test "removing an entity forgets its retirement" {
+  var tracker = with_sold_press()
+  expect tracker.remove("press")?.retired_at == minute(100)
+  expect tracker.retire("press", minute(100)) fails NeverReported {}
+  tracker.report("press", :broken, minute(300))
+
+  summary = try tracker.summary("press", minute(310))
+  expect summary.span == minutes(10) and summary.of(:broken).time() == minutes(10)
+  expect tracker.retired_at("press") is none
+}
+
+test "an entity that never reported can't be retired" {
+  var tracker = workshop()
+  expect tracker.retire("drill", minute(100)) fails NeverReported {}
+  expect tracker.timelines.is_empty() and tracker.retired_at("drill") is none
+
+  tracker.report("drill", :running, minute(120))
+  expect tracker.summary("drill", minute(130))?.span == minutes(10)
+  expect tracker.retired_at("drill") is none
 }
