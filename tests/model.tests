@@ -2,7 +2,8 @@
 // each minute, and reads the visits off the runs of equal states.
 
 import timeinstate {
-  Elapsed, Lifetime, OutOfOrder, Reliability, Role, Summary, Timeline, Tracker, Visits,
+  Elapsed, Lifetime, NeverReported, OutOfOrder, Reliability, Retired, Role, Summary, Timeline,
+  Tracker, Visits,
 }
 import ./helpers { Machine, minute, minutes }
 
@@ -36,18 +37,19 @@ data Run {
   length: Int,
   before: Machine?,
   after: Machine?,
-  is_last: Bool,
+  is_ongoing: Bool,
   earlier: List<Machine>,
 }
 
-fn model_of(reports: [Report], lifetime: Int?, now: Int) -> List<Run> {
-  runs = runs_of(reports, lifetime, now)
+fn model_of(reports: [Report], lifetime: Int?, now: Int, retired_at: Int? = none) -> List<Run> {
+  runs = runs_of(reports, lifetime, min(now, retired_at else now))
+  is_retired = retired_at is some(end) and end <= now
   List.filled_by(runs.size, index => Run {
     state: runs[index].state,
     length: runs[index].length,
     before: runs.get(index - 1)?.state,
     after: runs.get(index + 1)?.state,
-    is_last: index == runs.size - 1,
+    is_ongoing: index == runs.size - 1 and not is_retired,
     earlier: runs[..index].filter_map(run => run.state),
   })
 }
@@ -76,8 +78,9 @@ fn expect_same(summary: Summary<Machine>, runs: [Run], roles: Roles) {
     totals = summary.of(state)
     expect summary.states.has(state) == (visits.size > 0)
     expect totals.complete == visits_of(complete)
-    expect totals.ongoing == visits_of(visits.filter(run => run.is_last))
-    expect totals.partial == visits_of(visits.filter(run => not (run.is_last or run.is_complete())))
+    expect totals.ongoing == visits_of(visits.filter(run => run.is_ongoing))
+    expect totals.partial
+      == visits_of(visits.filter(run => not (run.is_ongoing or run.is_complete())))
     expect totals.time() == time_of(visits) and totals.visit_count() == visits.size
     expect totals.longest_stay() == visits_of(visits).longest
     expect totals.mean_visit()
@@ -143,21 +146,27 @@ data Step { entity: Entity, state: Machine, delay: Delay, wait: Wait }
 type StepIndex = Int where 0 <= it <= 15
 data Removal { entity: Entity, after_step: StepIndex }
 
+// The same for a retirement, which is dated some way behind the clock or ahead of it.
+type Notice = Int where -5 <= it <= 10
+data Retirement { entity: Entity, after_step: StepIndex, notice: Notice }
+
 fn expect_same_tracker(
   tracker: Tracker<Entity, Machine>,
   kept: [Report],
+  retired: Map<Entity, Int>,
   lifetime: Int?,
   now: Int,
   roles: Roles,
 ) {
   for entity in Entity.all {
+    expect tracker.retired_at(entity) == retired.get(entity).map(at => minute(at))
     own = kept.filter(report => report.entity == entity)
     if refusal_of(own, now) is some(refusal) {
       expect tracker.summary(entity, minute(now)) fails refusal
       continue
     }
 
-    runs = model_of(own, lifetime, now)
+    runs = model_of(own, lifetime, now, retired.get(entity))
     summary = tracker.summary(entity, minute(now))
     expect (summary is none) == runs.is_empty()
     if summary is some(found) { expect_same(found, runs, roles) }
@@ -170,7 +179,7 @@ fn expect_same_tracker(
   } else {
     // A total meets the entities in the order that the tracker lists them.
     runs = tracker.timelines.keys().flat_map(entity => {
-      model_of(kept.filter(report => report.entity == entity), lifetime, now)
+      model_of(kept.filter(report => report.entity == entity), lifetime, now, retired.get(entity))
     })
 
     expect_same(tracker.total(minute(now)), runs, roles)
@@ -187,33 +196,54 @@ fn refusal_of(reports: [Report], at: Int) -> OutOfOrder? {
 test "every summary agrees with the model" (
   steps: List<Step>,
   removals: List<Removal>,
+  retirements: List<Retirement>,
   lifetime: Limit?,
   roles: Roles,
 ) {
   var tracker =
     Tracker<Entity, Machine>.new(lifetime.map(limit => Lifetime(limit * 1m)), role_in(_, roles))
-  var kept = List<Report>(), clock = 0
+  var kept = List<Report>(), retired = Map<Entity, Int>(), clock = 0
   for index, step in steps {
     clock += step.delay
     if refusal_of(kept.filter(report => report.entity == step.entity), clock) is some(refusal) {
       expect tracker.report(step.entity, step.state, minute(clock)) fails OutOfOrder(refusal)
+    } else if retired.get(step.entity) is some(end) and clock > end {
+      too_late = Retired { at: minute(clock), retired_at: minute(end) }
+      expect tracker.report(step.entity, step.state, minute(clock)) fails Retired(too_late)
     } else {
       tracker.report(step.entity, step.state, minute(clock))
       kept.push(Report { entity: step.entity, state: step.state, at: clock })
     }
 
+    for retirement in retirements.filter(retirement => retirement.after_step == index) {
+      entity = retirement.entity
+      at = clock + retirement.notice
+      own = kept.filter(report => report.entity == entity)
+      if own.is_empty() {
+        expect tracker.retire(entity, minute(at)) fails NeverReported {}
+      } else if refusal_of(own, at) is some(refusal) {
+        expect tracker.retire(entity, minute(at)) fails OutOfOrder(refusal)
+      } else {
+        tracker.retire(entity, minute(at))
+        retired[entity] = at
+      }
+    }
+
     // The clock may have gone back, so a summary for it is sometimes too early.
     now = (latest_of(kept) else clock) + step.wait
-    for at in [clock, now] { expect_same_tracker(tracker, kept, lifetime, at, roles) }
+    for at in [clock, now] {
+      expect_same_tracker(tracker, kept, retired, lifetime, at, roles)
+    }
 
     for removal in removals.filter(removal => removal.after_step == index) {
-      runs = model_of(kept.filter(report => report.entity == removal.entity), lifetime, now)
+      own = kept.filter(report => report.entity == removal.entity)
+      runs = model_of(own, lifetime, now, retired.swap_remove(removal.entity))
       removed = tracker.remove(removal.entity)
       expect (removed is none) == runs.is_empty()
       if removed is some(timeline) { expect_same(timeline.summary(minute(now)), runs, roles) }
 
       kept.retain(report => report.entity != removal.entity)
-      expect_same_tracker(tracker, kept, lifetime, now, roles)
+      expect_same_tracker(tracker, kept, retired, lifetime, now, roles)
     }
   }
 }

@@ -2,7 +2,7 @@
 // known in each minute, and picks out the minutes and the reports that lie in the period.
 
 import timeinstate {
-  Lifetime, NotOnOffer, OutOfOrder, Periods, Reliability, Role, Summary, Tracker, Visits,
+  Lifetime, NotOnOffer, OutOfOrder, Periods, Reliability, Retired, Role, Summary, Tracker, Visits,
 }
 import ./helpers { Machine, minute, minutes }
 
@@ -248,6 +248,92 @@ test "a period never changes once its entity has reported later than its end" (
           summary = timeline.period_summary(period.first_moment(), now)
           first_answer = copy settled.get_or_insert((report.entity, end), summary)
           expect summary == first_answer
+        }
+      }
+    }
+  }
+}
+
+// A report, and then perhaps its entity's retirement, some time after it. If the report is refused,
+// that corrects an earlier retirement.
+data RetiringStep { step: Step, notice: Delay? }
+
+test "with retirements, every period agrees with the model, and they pool to the whole" (
+  setup: Setup,
+  keep: Small,
+  steps: List<RetiringStep>,
+  change: (Machine, Role),
+) {
+  var other_roles = setup.roles
+  other_roles[Int(change.0)] = change.1
+
+  var tracker = setup.tracker(setup.calendar.periods(keep))
+  var kept = List<Report>(), retired = Map<Entity, Int>()
+  for index, report in reports_of(steps.map(retiring => retiring.step)) {
+    entity = report.entity
+    if retired.get(entity) is some(end) and report.at > end {
+      expect tracker.report(entity, report.state, minute(report.at)) fails Retired { .. }
+    } else {
+      tracker.report(entity, report.state, minute(report.at))
+      kept.push(report)
+    }
+
+    if steps[index].notice is some(notice) {
+      tracker.retire(entity, minute(report.at + notice))
+      retired[entity] = report.at + notice
+    }
+
+    now = report.at + steps[index].step.wait
+    own = kept.filter(other => other.entity == entity)
+    runs = runs_of(own, setup.lifetime, min(now, retired.get(entity) else now))
+    ranges = setup.calendar.ranges(now)
+    on_offer = ranges.last_items(keep)
+
+    var pool = Summary<Machine>.new()
+    for (first, last) in on_offer {
+      summary = try tracker.period_summary(entity, minute(first), minute(now))
+      expect_same(summary, runs, first, last)
+      if retired.get(entity) is some(end) and end <= first and summary.states.is_empty() {
+        expect summary == Summary<Machine>.new()
+      } else {
+        for judged in [setup.roles, other_roles] {
+          expect_same_counts(summary, runs, first, last, setup.roles, judged)
+        }
+      }
+
+      pool.add(summary)
+    }
+
+    if on_offer[0].0 <= own[0].at { expect pool == tracker.summary(entity, minute(now)) }
+  }
+}
+
+test "retiring changes no settled period, no earlier answer and no other entity" (
+  setup: Setup,
+  keep: Small,
+  steps: List<Step>,
+  notice: Delay,
+  wait: Delay,
+) {
+  var before = setup.tracker(setup.calendar.periods(keep))
+  for report in reports_of(steps) {
+    before.report(report.entity, report.state, minute(report.at))
+  }
+
+  for sold in before.timelines.keys() {
+    retired_at = before.timelines[sold].latest_report + notice * 1m
+    var after = copy before
+    after.retire(sold, retired_at)
+
+    for entity, timeline in before.timelines {
+      now = timeline.latest_report + wait * 1m
+      is_untouched = entity != sold or now < retired_at
+      if is_untouched { expect after.summary(entity, now) == timeline.summary(now) }
+
+      for period in timeline.periods_on_offer(now) {
+        if is_untouched or (period.end is some(end) and end < timeline.latest_report) {
+          during = period.first_moment()
+          expect after.period_summary(entity, during, now) == timeline.period_summary(during, now)
         }
       }
     }
