@@ -18,7 +18,7 @@ pub fn effect_of_report(edit timeline: Timeline<Int>, state: Int, at: Moment) ->
   spec is_repeat = is_in_time and state == previous
   spec is_move = is_in_time and state != previous
 
-  claim succeeds == (at >= old timeline.latest_report)
+  claim succeeds == (at >= old timeline.latest_report and not (old timeline).is_retired_before(at))
 
   // A repeat never starts a visit unless the previous report had expired. Any other report does.
   claim if succeeds {
@@ -61,7 +61,7 @@ pub fn change_after_silence(
 ) -> Effect {
   require timeline.expires_after is some(lifetime) and first.1 - timeline.latest_report > lifetime
 
-  claim succeeds == (first.1 <= second.1 <= now)
+  claim succeeds == (first.1 <= second.1 <= now and not (old timeline).is_retired_before(second.1))
   claim if succeeds {
     every state: Int {
       result.after.of(state).complete == result.before.of(state).complete
@@ -110,7 +110,10 @@ pub fn effect_on_entity(
 
   spec known = state_at(old tracker, entity, at)
 
-  claim succeeds == (at >= old tracker.timelines[entity].latest_report)
+  claim succeeds
+    == (old tracker.timelines[entity].latest_report
+      <= at
+      <= ((old tracker).retired_at(entity) else at))
   claim if succeeds {
     every other: Int {
       is_new = other == state and known != state
@@ -157,9 +160,10 @@ pub fn effect_of_visit(
   spec lifetime = old tracker.timelines.get(entity)?.expires_after
   spec length = next.1 - start.1
   spec is_seen_whole = known is not none and next.0 != start.0 and is_within(length, lifetime)
+  spec earliest = old tracker.timelines.get(entity)?.latest_report else start.1
+  spec latest = min(now, (old tracker).retired_at(entity) else now)
 
-  claim succeeds
-    == ((old tracker.timelines.get(entity)?.latest_report else start.1) <= start.1 <= next.1 <= now)
+  claim succeeds == (earliest <= start.1 <= next.1 <= latest)
   claim if succeeds and known != start.0 {
     every state: Int {
       was = result.before.of(state).complete
@@ -244,7 +248,8 @@ pub fn listed_period(
     (period, summary) = result
     first_report = tracker.timelines[entity].first_report
     from = max(first_report, period.start else first_report)
-    to = min(at, period.end else at)
+    span_end = min(at, tracker.retired_at(entity) else at)
+    to = min(span_end, period.end else span_end)
     summary.states.values().sum(totals => totals.exact_time()) + i128(summary.unknown)
       == max(to - from, 0s).micros()
   }
@@ -253,8 +258,9 @@ pub fn listed_period(
   summary = tracker.period_summary(entity, period.first_moment(), at)
     else panic("the entity has reported before")
   spec first = tracker.timelines[entity].first_report
+  spec last = tracker.timelines[entity].span_end(at)
   prove summary.span
-    == Elapsed.from(max(min(at, period.end else at) - max(first, period.start else first), 0s))
+    == Elapsed.from(max(min(last, period.end else last) - max(first, period.start else first), 0s))
   (period, summary)
 }
 

@@ -49,6 +49,7 @@ pub type Timeline<State: Key + Copy + Owned> {
   ledger: Box<Ledger<State>>?,
 }
   claim @first_report <= @visit.since <= @latest_report
+  claim not @is_retired_before(@latest_report)
   claim @past.span == Elapsed.from(@visit.since - @first_report)
   claim if @ledger is some(ledger) {
     ledger.first_start == @first_report and ledger.latest_start == @visit.since
@@ -66,7 +67,7 @@ pub fn Timeline.new(
   periods: Periods? = none,
 ) -> Timeline<State> {
   claim result.first_report == at and result.latest_report == at
-  claim result.expires_after == expires_after
+  claim result.expires_after == expires_after and result.retired_at is none
   claim identical(result.chosen_periods(), periods)
   claim result.visit == Visit { state, since: at, start_was_seen: false }
   claim result.past.states.is_empty() and result.past.moves.is_empty()
@@ -103,11 +104,13 @@ pub fn Timeline.latest_state(self) -> State { @visit.state }
 // Records that the entity was in a state at a moment. Reports with the same time count in the order
 // that they're given.
 pub fn Timeline.report(edit self, state: State, at: Moment) fails OutOfOrder | Retired {
-  claim fails == (at < old @latest_report)
+  claim (fails OutOfOrder) == (at < old @latest_report)
+  claim (fails Retired) == (old self).is_retired_before(at)
   claim if fails OutOfOrder(refusal) { refusal == OutOfOrder { at, latest_report: @latest_report } }
+  claim if fails Retired(refusal) { refusal.at == at and refusal.retired_at == @retired_at }
   claim if fails { identical(self, old self) } else { @latest_report == at }
   claim @first_report == old @first_report and @expires_after == old @expires_after
-  claim identical(@chosen_periods(), (old self).chosen_periods())
+  claim identical(@chosen_periods(), (old self).chosen_periods()) and @retired_at == old @retired_at
 
   spec silence = (old self).silence_until(at)
   spec is_move = silence == 0s and state != old @visit.state
@@ -188,11 +191,13 @@ pub fn Timeline.retire(edit self, at: Moment) fails OutOfOrder {
 // Sums up the time from the first report to `at`, or to the retirement if that comes first. Later
 // reports may still be dated before `at`.
 pub fn Timeline.summary(self, at: Moment) -> Summary<State> fails OutOfOrder {
+  spec end = @span_end(at)
+
   claim fails == (at < @latest_report)
   claim if fails OutOfOrder(refusal) { refusal == OutOfOrder { at, latest_report: @latest_report } }
   claim if succeeds {
-    result.span == Elapsed.from(at - @first_report)
-      and result.unknown == @past.unknown + Elapsed.from(@silence_until(at))
+    result.span == Elapsed.from(end - @first_report)
+      and result.unknown == @past.unknown + Elapsed.from(@silence_until(end))
       and identical(result.moves, @past.moves)
   }
 
@@ -200,8 +205,8 @@ pub fn Timeline.summary(self, at: Moment) -> Summary<State> fails OutOfOrder {
   claim if succeeds {
     @has_counted_visit(
       state => result.of(state),
-      if @silence_until(at) > 0s { :partial } else { :ongoing },
-      at,
+      if @silence_until(end) > 0s or @retired_at == end { :partial } else { :ongoing },
+      end,
     )
   }
 
@@ -257,7 +262,7 @@ pub fn Timeline.period_summary(self, during: Moment, at: Moment) -> Summary<Stat
 
   // Summary's own claims say that the states' times and the unknown time add up to this.
   claim if succeeds and @chosen_periods() is some(periods) {
-    result.span == Elapsed.from(periods.holding(during).overlap(@first_report, at))
+    result.span == Elapsed.from(periods.holding(during).overlap(@first_report, @span_end(at)))
   }
 
   // Once a period is settled, the moment of asking makes no difference to it.
@@ -340,6 +345,13 @@ fn Timeline.check_order(self, at: Moment) fails OutOfOrder {
 // The claims above are written in terms of these definitions.
 
 pub spec fn Timeline.chosen_periods(self) -> Periods? { @ledger?.periods }
+
+pub spec fn Timeline.is_retired_before(self, at: Moment) -> Bool {
+  @retired_at is some(retired_at) and retired_at < at
+}
+
+// Where the observed span stops, as of `at`.
+pub spec fn Timeline.span_end(self, at: Moment) -> Moment { min(at, @retired_at else at) }
 
 // Whether a period ended before the latest report, and is still on offer as of `at`.
 pub spec fn Timeline.is_settled(self, during: Moment, at: Moment) -> Bool {

@@ -44,7 +44,13 @@ pub fn Tracker.new(
 // time, but one entity may be ahead of another.
 pub fn Tracker.report(edit self, entity: Entity, state: State, at: Moment)
     fails OutOfOrder | Retired {
-  claim fails == (old @timelines.get(entity) is some(before) and at < before.latest_report)
+  claim (fails OutOfOrder)
+    == (old @timelines.get(entity) is some(before) and at < before.latest_report)
+  claim (fails Retired) == ((old self).retired_at(entity) is some(retired_at) and retired_at < at)
+  claim if fails Retired(refusal) {
+    refusal.at == at and refusal.retired_at == @retired_at(entity)
+  }
+
   claim if fails { identical(self, old self) }
   claim if fails OutOfOrder(refusal) {
     refusal.at == at and refusal.latest_report == @timelines.get(entity)?.latest_report
