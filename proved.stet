@@ -293,6 +293,68 @@ pub fn effect_on_settled_period(
   Effect { before, after: timeline.period_summary(during, asked_again) }
 }
 
+// Retiring keeps the history as it stood at that moment. However much later you ask, no time of any
+// kind has been added, no visit is ongoing and no average has changed.
+pub fn effect_of_retirement(
+  edit timeline: Timeline<Int>,
+  at: Moment,
+  now: Moment,
+  roles: RoleLists,
+) -> Effect {
+  require at <= now
+
+  claim succeeds == (at >= old timeline.latest_report)
+  claim if succeeds {
+    result.after.span == Elapsed.from(at - timeline.first_report)
+      and every state: Int { result.after.of(state).ongoing.count == 0 }
+  }
+
+  claim if succeeds and old timeline.retired_at is none {
+    result.after.unknown == result.before.unknown
+      and identical(result.after.moves, result.before.moves)
+      and every state: Int {
+        was = result.before.of(state)
+        totals = result.after.of(state)
+        totals.exact_time() == was.exact_time()
+          and totals.visit_count() == was.visit_count()
+          and totals.longest_stay() == was.longest_stay()
+          and totals.complete == was.complete
+      }
+  }
+
+  claim if succeeds and (old timeline).has_roles(state => listed_role(state, roles)) {
+    failures_of(result.before, roles) is some(count) and failures_of(result.after, roles) == count
+  }
+
+  before = timeline.summary(at)
+  timeline.retire(at)
+  Effect { before, after: timeline.summary(now) }
+}
+
+// Nor does a retirement, or its correction, change a period that's settled.
+pub fn retirement_after_settled_period(
+  edit timeline: Timeline<Int>,
+  during: Moment,
+  at: Moment,
+  now: Moment,
+  roles: RoleLists,
+) -> Effect {
+  spec is_settled = (old timeline).is_settled(during, now)
+
+  claim if is_settled { timeline.is_settled(during, now) }
+  claim if succeeds and is_settled {
+    every move: (Int, Int) { result.after.figures(move) == result.before.figures(move) }
+  }
+
+  claim if succeeds and (old timeline).has_roles(state => listed_role(state, roles)) {
+    failures_of(result.before, roles) is some(count) and failures_of(result.after, roles) == count
+  }
+
+  before = timeline.period_summary(during, now)
+  timeline.retire(at)
+  Effect { before, after: timeline.period_summary(during, now) }
+}
+
 // A function that takes another is only proved for those that it's given, so this gives it any
 // choice of roles that two lists can make.
 pub fn judge(summary: Summary<Int>, healthy: [Int], excused: [Int]) -> Reliability {

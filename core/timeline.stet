@@ -182,6 +182,17 @@ pub fn Timeline.report(edit self, state: State, at: Moment) fails OutOfOrder | R
 // Stops the observed span at a moment, and keeps the history. The moment can't be before the latest
 // report. Calling this again corrects it.
 pub fn Timeline.retire(edit self, at: Moment) fails OutOfOrder {
+  claim fails == (at < old @latest_report)
+  claim if fails OutOfOrder(refusal) { refusal == OutOfOrder { at, latest_report: @latest_report } }
+  claim identical(self, if fails { old self } else { (old self).with_retirement(at) })
+
+  // What has been reported of each period is left as it was.
+  claim every during: Moment {
+    @period_failures(during) == (old self).period_failures(during) and every move: (State, State) {
+      @reported_figures(during, move) == (old self).reported_figures(during, move)
+    }
+  }
+
   @check_order(at)
 
   // The latest visit is left open, since a report or a correction may still change how it ends.
@@ -263,6 +274,13 @@ pub fn Timeline.period_summary(self, during: Moment, at: Moment) -> Summary<Stat
   // Summary's own claims say that the states' times and the unknown time add up to this.
   claim if succeeds and @chosen_periods() is some(periods) {
     result.span == Elapsed.from(periods.holding(during).overlap(@first_report, @span_end(at)))
+  }
+
+  // A period that starts after the retirement is empty.
+  claim if succeeds
+      and @chosen_periods() is some(periods)
+      and @is_retired_before(periods.holding(during).first_moment()) {
+    identical(result, Summary<State>.new())
   }
 
   // Once a period is settled, the moment of asking makes no difference to it.
@@ -348,6 +366,13 @@ pub spec fn Timeline.chosen_periods(self) -> Periods? { @ledger?.periods }
 
 pub spec fn Timeline.is_retired_before(self, at: Moment) -> Bool {
   @retired_at is some(retired_at) and retired_at < at
+}
+
+// The same timeline, but for the moment of its retirement.
+internal spec fn Timeline.with_retirement(self, at: Moment) -> Timeline<State> {
+  require at >= @latest_report
+
+  Timeline { ..self, retired_at: at }
 }
 
 // Where the observed span stops, as of `at`.

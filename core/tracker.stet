@@ -204,6 +204,26 @@ pub fn Tracker.latest_report(self) -> Moment? {
 // Stops an entity's observed span at a moment, and keeps its history. The moment can't be before
 // its latest report. Calling this again corrects it.
 pub fn Tracker.retire(edit self, entity: Entity, at: Moment) fails NeverReported | OutOfOrder {
+  claim (fails NeverReported) == not (old self).timelines.has(entity)
+  claim (fails OutOfOrder)
+    == (old @timelines.get(entity) is some(before) and at < before.latest_report)
+  claim if fails { identical(self, old self) }
+  claim if fails OutOfOrder(refusal) {
+    refusal.at == at and refusal.latest_report == @timelines.get(entity)?.latest_report
+  }
+
+  claim if succeeds {
+    @retired_at(entity) == at
+      and identical(@timelines[entity], (old self).timelines[entity].with_retirement(at))
+  }
+
+  claim @timelines.keys() == old @timelines.keys()
+  claim @expires_after == old @expires_after and identical(@given_roles(), (old self).given_roles())
+  claim identical(@periods, old @periods)
+  claim every other: Entity {
+    other == entity or identical(@timelines.get(other), (old self).timelines.get(other))
+  }
+
   edit timeline = @timelines.get(entity) else fail NeverReported {}
   timeline.retire(at)
 }
