@@ -66,6 +66,43 @@ fn main() {
 2027-01-15T16:00:00.000Z: 1 of 1h
 ```
 
+## When to retire, and when to remove
+
+**Retire** an entity that's gone but whose history still counts, such as a press that was sold. It
+stays listed, its hours and failures stay in every figure, and it adds no time after that moment.
+
+**Remove** one whose history shouldn't count, such as a test rig or one with a wrong clock, or when
+you want its name or its memory back. That forgets everything, the retirement too, so it also
+changes last month's figures.
+
+This needs `Retired` in the import.
+
+```stet
+fn main() {
+  today = Moment.from_seconds(1_800_000_000)
+  var tracker = Tracker<Text, Machine>.new(expires_after: none)
+  tracker.report("press", :running, today)
+  tracker.retire("press", today + 2h)
+
+  tracker.report("press", :broken, today + 3h) catch Retired(refusal) {
+    Console.print("sold at {refusal.retired_at}")  // 2027-01-15T10:00:00.000Z
+  }
+
+  Console.print("span: {tracker.total(today + 24h).span}")  // 2h
+}
+```
+
+- **The moment** may be past or still to come, but not before the entity's latest report, since a
+  report can't be taken back. That fails with `OutOfOrder`, whose `latest_report` is the earliest
+  moment that would do. So if a machine will go on reporting after it's sold, retire it ahead of
+  time. An entity that never reported fails with `NeverReported`.
+- **The last visit** is `partial` from that moment on, so it stays out of `mean_visit()`. A question
+  as of an earlier moment is answered as if there were no retirement.
+- **A report** that's dated after the moment fails with `Retired`, and any other counts as usual. To
+  tell a report's refusals apart, write `catch Retired(e)` or `catch OutOfOrder(e)`.
+- **The periods on offer** still follow the moment of asking. Those after the retirement are empty.
+- **Retiring again** corrects the moment.
+
 ## Calls
 
 Entities and states can be of any type that can be kept as a Map's key, such as a variant, a number,
@@ -79,9 +116,11 @@ number of periods that you keep.
 | `tracker.report(entity, state, at)` | Records a report. |
 | `tracker.summary(entity, at)` | Sums up one entity until `at`, or is none if it never reported. |
 | `tracker.total(at)` | Pools all the entities. `at` can't be before `tracker.latest_report()`. |
+| `tracker.retire(entity, at)` | Stops an entity's span at `at`, and keeps its history. |
+| `tracker.retired_at(entity)` | The moment of its retirement, even if that's still to come, or none. |
 | `tracker.timelines`, `tracker.remove(entity)` | Lists the entities, and forgets one. |
-| `Timeline.new(state, at, expires_after, role_of)` | Follows one entity, with its own `report` and `summary`. Use it if lifetimes differ. |
-| `summary.span`, `summary.unknown` | The time since the first report, and the part that no report covers. |
+| `Timeline.new(state, at, expires_after, role_of)` | Follows one entity, with its own `report`, `summary` and `retire`, and a field `retired_at`. Use it if lifetimes differ. |
+| `summary.span`, `summary.unknown` | The time since the first report, up to any retirement, and the part that no report covers. |
 | `summary.of(state)`, `summary.states` | A state's `time()`, `visit_count()`, `longest_stay()` and `mean_visit()`. |
 | `summary.moves`, `summary.move_count(from, to)` | The table of moves. |
 | `summary.next_states(from)` | What followed a state, commonest first, with counts and shares. |
@@ -105,15 +144,16 @@ too long for a Duration. It prints as `1h 30m`, and has `float_hours()`, `float_
 
 - **Expiry.** A report holds until the next one, or to the very end of its lifetime, so reports that
   are exactly `expires_after` apart leave no gap. From then until the next report, time is unknown.
-- **Order.** A report or a summary that's dated before its entity's latest report fails with
-  `OutOfOrder`, so sort a log first. Reports with the same time count in the order given, and can
-  make a visit of no length.
+- **Order.** A report, a retirement or a summary that's dated before its entity's latest report
+  fails with `OutOfOrder`, so sort a log first. Reports with the same time count in the order given,
+  and can make a visit of no length.
 - **Wrong clocks.** A report can't be taken back, so check `at` against your own clock first. One
   from the future blocks its entity, and the tracker's total, until then or until you remove it.
 - **Visits.** Each is in one of a state's three groups, which have a `count`, a `time` and a
   `longest`. Only the first goes into `mean_visit()`, while the other figures cover all three.
   - `complete`: it began and ended with a move.
-  - `partial`: it's over, but it began with the first report or after a silence, or it expired.
+  - `partial`: it's over, but it began with the first report or after a silence, or it ended by
+    expiry or retirement.
   - `ongoing`: it's still going on at the moment of the summary.
 - **Moves.** A move is a change of state that's reported before the previous report has expired.
 - **Availability** is healthy time, divided by healthy time plus down time.
@@ -159,20 +199,21 @@ For each entity, whether you follow it with a Timeline or a Tracker:
 
 - Time in all states plus unknown time equals the span exactly, and no time or count in a summary is
   negative, apart from a period's `crossing`. The span runs from the entity's first report to the
-  moment of the summary.
+  moment of the summary, or to its retirement if that comes first.
 - A repeated state starts no visit unless the previous report had expired. Any other report starts
   exactly one.
 - A visit is complete if it began and ended with a move, and not otherwise. The average is of the
   complete visits alone, and the longest stay is of all three kinds.
 - Time beyond a report's lifetime is unknown, and a later report doesn't fill it in. Each move is
   counted once, and none is counted across a silence.
-- A report or a summary is refused exactly when it's older than its entity's latest report. Then
-  nothing changes, and the refusal names both times.
+- A report, a retirement or a summary is refused as out of order exactly when it's older than its
+  entity's latest report. A report is refused as `Retired` exactly when it's dated after the
+  retirement. Either way nothing changes, and the refusal names both times.
 
 For several entities:
 
-- Reporting or removing one leaves the others' timelines alone. `remove` returns its timeline, and
-  if it reports again, it starts afresh.
+- Reporting, retiring or removing one leaves the others' timelines alone. `remove` returns its
+  timeline, and if it reports again, it starts afresh, with no retirement.
 - `add` and `total` add up the spans, the unknown time and each move. They pool each state's
   complete, partial and ongoing visits separately, and keep the longest of each. A pool's times add
   up to its span too.
@@ -214,18 +255,28 @@ For periods:
   offer.
 - In each period, an entity's time in all states plus unknown time equals exactly the part of its
   span that lies in that period.
-- Once an entity has reported later than a period's end, neither another report nor the moment of
+- Once an entity has reported later than a period's end, no other report, retirement or moment of
   asking changes that period's times, visit counts, mean visits, longest stays or moves, or its
   count of failures under the roles first given.
 - An entity stores the totals of at most `keep + 1` periods.
+
+For retirement:
+
+- A tracker refuses one only if it's out of order or the entity never reported, and then nothing
+  changes. Otherwise the entity stays listed, and is shown as retired at that moment.
+- From that moment on, the entity's summary has no ongoing visit and its span stops there, even
+  after a correction. A period that starts after that moment is empty.
+- Retiring an entity for the first time keeps its summary as it stood at that moment, however much
+  later you ask. That covers each state's time, visit count, mean visit and longest stay, the
+  unknown time, the moves, and the count of failures under the roles first given.
 
 ### Where the proofs stop
 
 They're checked for entities and states of Int, and for roles that are given by lists of states. The
 same code runs for other types. They're about calls that return: a count beyond 2^63 or a total
 beyond 2^127 microseconds panics. Those on visits and moves say what each report does, and it's a
-test that compares whole histories with a minute-by-minute model. That draws reports, removals,
-lifetimes and roles. Another test runs 20 million reports from 100,000 entities.
+test that compares whole histories with a minute-by-minute model. That draws reports, retirements,
+removals, lifetimes and roles. Other tests run 20 million reports from 100,000 entities.
 
 These are only tested:
 
@@ -233,6 +284,8 @@ These are only tested:
   failures is right under other roles. A second minute-by-minute model checks these.
 - that pooling all of an entity's periods gives its overall summary, and that `period_total` pools
   all the entities
+- that a period's figures as of a moment before a retirement are just as they'd be without it, and
+  that a period which starts at the very moment of one is empty unless a visit began then
 - that a report takes no longer if more periods are kept
 - that rounding keeps availability from 0 to 1, and gives exactly 1 if there was no down time
 - the order of `summary.states`, and of next states that tie
