@@ -195,6 +195,9 @@ too long for a Duration. It prints as `1h 30m`, and has `float_hours()`, `float_
 
 ## What's proved
 
+The rules on visits, silences, moves and failures are proved for an entity's whole history. How
+those are shared out among periods is [only tested](#where-the-proofs-stop).
+
 For each entity, whether you follow it with a Timeline or a Tracker:
 
 - Time in all states plus unknown time equals the span exactly, and no time or count in a summary is
@@ -217,8 +220,8 @@ For several entities:
 - `add` and `total` add up the spans, the unknown time and each move. They pool each state's
   complete, partial and ongoing visits separately, and keep the longest of each. A pool's times add
   up to its span too.
-- `total` covers each entity in the tracker once. It's refused exactly when one of them has a later
-  report, and the refusal names the latest, for which a total can be had.
+- `total` covers each entity in the tracker once. It's refused exactly when one of them has reported
+  after the moment of asking. The refusal names the latest report, and asking as of then succeeds.
 
 For any summary:
 
@@ -238,9 +241,9 @@ For reliability:
 
 For failures:
 
-- For any history of reports to a Timeline that was given roles, there's a count exactly when it's
-  judged with the same roles for the states that were reported. That count is right for those roles,
-  as a failure is defined above. A Tracker counts each entity as a Timeline with its roles would.
+- If you gave a Timeline roles, its summary has a count exactly when you give `Reliability` the same
+  role for each state that was reported. That count is right, as a failure is defined above. A
+  Tracker counts each entity as a Timeline with its roles would.
 - The count doesn't depend on the times or the lifetime, so no silence changes it. Nor do excused
   reports: with those taken out, it's the number of healthy reports that are followed by a down one.
 - After `add`, a pool has a count for some roles exactly when both its parts do, and it's their sum.
@@ -248,8 +251,9 @@ For failures:
 
 For periods:
 
-- A choice of periods is refused exactly when it's bad. Each period runs from one boundary to the
-  next, and each moment is in just one.
+- A choice of periods is refused exactly when its length isn't above zero, its boundaries don't
+  strictly rise or its `keep` is below 1.
+- Each period runs from one boundary to the next, and each moment is in just one.
 - The periods that are listed are exactly those on offer, oldest first. A question is refused as out
   of order exactly when a summary or a total would be, and otherwise only if its period isn't on
   offer.
@@ -272,16 +276,21 @@ For retirement:
 
 ### Where the proofs stop
 
-They're checked for entities and states of Int, and for roles that are given by lists of states. The
-same code runs for other types. They're about calls that return: a count beyond 2^63 or a total
-beyond 2^127 microseconds panics. Those on visits and moves say what each report does, and it's a
-test that compares whole histories with a minute-by-minute model. That draws reports, retirements,
-removals, lifetimes and roles. Other tests run 20 million reports from 100,000 entities.
+The proofs are checked with Ints as the entities and states, and with roles that are given by lists
+of states. The same code runs for other types.
+
+They don't rule out a panic. A lifetime that isn't above zero panics, as does a count beyond 2^63 or
+a total beyond 2^127 microseconds.
+
+The proofs on visits and moves say what each report does. A test compares whole histories with a
+minute-by-minute model, using random reports, retirements, removals, lifetimes and roles. Other
+tests run 20 million reports from 100,000 entities.
 
 These are only tested:
 
-- that each visit, move and failure ends up in the right period, and that a period's count of
-  failures is right under other roles. A second minute-by-minute model checks these.
+- that a period's figures are right, beyond adding up to its span: how much of its time is in each
+  state or unknown, its visit counts, mean visits, longest stays and moves, and its count of
+  failures under any roles. A second minute-by-minute model checks these.
 - that pooling all of an entity's periods gives its overall summary, and that `period_total` pools
   all the entities
 - that a period's figures as of a moment before a retirement are just as they'd be without it, and
@@ -292,6 +301,5 @@ These are only tested:
 - printing and converting an `Elapsed`
 - that a Timeline that was given no roles has no count of failures
 - that reporting, and reading every figure, aren't quadratic in the states, the entities or the
-  reports
-
-That a lifetime is above zero is checked at run time.
+  reports. Reading every period is only tested with a few states, and can take minutes if new ones
+  keep coming, such as job numbers. REVIEWS.md has an example.
