@@ -1,0 +1,41 @@
+// Reports by shift at a real size. Work that grows much faster than the figures that are read takes
+// these tests past a test's limit.
+
+import timeinstate { Periods, Reliability, Role, Tracker }
+import ./helpers { minutes }
+
+const shifts_in_year = 3 * 365
+const hours_in_year = 24 * 365
+
+// `running` names a job.
+type Machine = running(Int) | broken
+
+table role_of(state: Machine) -> Role {
+  :running(_) => :healthy
+  :broken     => :down
+}
+
+fn hour(n: Int) -> Moment { Moment.epoch() + n * 1h }
+
+fn plant(keep: Int) -> Tracker<Int, Machine> {
+  Tracker.new(expires_after: none, role_of, Periods.repeating(8h, start: hour(0), keep))
+}
+
+test "ten years of shifts can be read if each report names a new job" {
+  machines = 2
+  var tracker = plant(keep: 10 * shifts_in_year)
+  for at in 0..10 * hours_in_year {
+    for machine in 0..machines {
+      job = at * machines + machine
+      tracker.report(machine, if at % 4 == 3 { :broken } else { :running(job) }, hour(at))
+    }
+  }
+
+  now = hour(10 * hours_in_year) - 1s
+  shifts =
+    tracker.periods_on_offer(now).map(shift => tracker.period_total(shift.first_moment(), now))
+  expect shifts.size == 10 * shifts_in_year
+  expect shifts.all(shift => Reliability(shift, role_of).failures == 2 * machines)
+  expect shifts[0].span == minutes(8 * 60 * machines) and shifts[0].states.size == 6 * machines + 1
+  expect Reliability(shifts[0], role_of).down == minutes(2 * 60 * machines)
+}
