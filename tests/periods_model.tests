@@ -138,6 +138,23 @@ fn expect_same(summary: Summary<Machine>, runs: [Run], first: Int, last: Int) {
   }
 }
 
+// The states whose roles a period's count depends on. Those are its own, and for each visit that
+// began in it and is down, the ones before that visit, back to the last that wasn't excused.
+fn deciding_states(runs: [Run], first: Int, last: Int, counted: Roles) -> List<Machine> {
+  var states = List<Machine>()
+  for run in runs {
+    state = run.state else continue
+    began_here = first <= run.start <= last
+    if began_here or run.minutes.any(at => first <= at <= last) { states.push(state) }
+    if began_here and role_in(state, counted) == :down {
+      from = run.earlier.find_last_where(earlier => role_in(earlier, counted) != :excused) else 0
+      states.extend(run.earlier[from..])
+    }
+  }
+
+  states
+}
+
 fn expect_same_counts(
   summary: Summary<Machine>,
   runs: [Run],
@@ -155,8 +172,8 @@ fn expect_same_counts(
       == :healthy
   })
 
-  reported = runs.filter(run => run.start <= last).filter_map(run => run.state)
-  is_counted = reported.all(state => role_in(state, counted) == role_in(state, judged))
+  is_counted = deciding_states(runs, first, last, counted)
+    .all(state => role_in(state, counted) == role_in(state, judged))
 
   reliability = Reliability(summary, state => role_in(state, judged))
   expect reliability.failures == if is_counted { some(failures) } else { none }

@@ -106,3 +106,26 @@ test "periods slow no report, whichever way the input is large" {
   visits = tracker.period_total(now, now).states.values().sum(totals => totals.visit_count())
   expect visits == reports / boundaries.size
 }
+
+test "states from before the kept periods don't slow reading them, whatever their roles" {
+  old_states = 100_000
+  keep = 20_000
+  periods = Periods.repeating(1m, start: minute(0), keep)
+  var timeline = Timeline.new(0, minute(-1), expires_after: none, role_of: role_by_turns, periods)
+  old_role = each(Role.all)
+  for job in 1..=old_states { timeline.report(3 * job + Int(old_role), minute(-1)) }
+
+  // The entity then stays as it was, or stays excused, or is down and healthy by turns.
+  cycle = each(List<Int>(), [1, 4], [2, 0])
+  for at in 0..keep {
+    if not cycle.is_empty() { timeline.report(cycle[at % 2], minute(at)) }
+  }
+
+  now = minute(keep - 1)
+  counts = timeline.periods_on_offer(now).filter_map(period => {
+    Reliability(timeline.period_summary(period.first_moment(), now), role_by_turns).failures
+  })
+
+  expect counts.size == keep
+  expect counts.sum() == if cycle.has(2) { keep / 2 - Int(old_role == :down) } else { 0 }
+}

@@ -1,0 +1,83 @@
+// When a period has a count of failures under other roles, and that the count is then right.
+
+import timeinstate { Periods, Reliability, Role, Summary, Timeline }
+import ./helpers { minute }
+
+type Machine = running | service | cleaning | broken | jammed
+
+table role_of(state: Machine) -> Role {
+  :running              => :healthy
+  :service or :cleaning => :excused
+  :broken or :jammed    => :down
+}
+
+// Each report is a minute and a state.
+fn timeline_of(reports: [(Int, Machine)], keep: Int = 4) -> Timeline<Machine> {
+  hours = Periods.repeating(1h, start: minute(0), keep)
+  var timeline = Timeline.new(reports[0].1, minute(reports[0].0), none, role_of, hours)
+  for (at, state) in reports[1..] { timeline.report(state, minute(at)) }
+  timeline
+}
+
+// The count if one state is given another role.
+fn failures_if(summary: Summary<Machine>, changed: Machine, role: Role) -> Int? {
+  Reliability(summary, state => if state == changed { role } else { role_of(state) }).failures
+}
+
+test "a failure depends on the states that led up to it, even in periods that aren't kept" {
+  press =
+    timeline_of([(0, :running), (30, :service), (70, :cleaning), (130, :broken)], keep: each(1, 4))
+  period = press.period_summary(minute(120), minute(150))
+  expect Reliability(period, role_of).failures == 1
+  expect failures_if(period, :jammed, :healthy) == 1
+  expect failures_if(period, :service, :down) is none
+  expect failures_if(period, :running, :excused) is none
+}
+
+test "a count doesn't depend on the states before those" {
+  press = timeline_of([(0, :service), (10, :jammed), (20, :running), (60, :broken)])
+  period = press.period_summary(minute(60), minute(90))
+  expect failures_if(period, :service, :down) == 1 and failures_if(period, :jammed, :healthy) == 1
+  expect failures_if(period, :running, :down) is none
+}
+
+// The states are numbers, and each of these gives them their roles.
+type Roles = [Role; 4]
+
+fn role_in(state: Int, roles: Roles) -> Role { roles[state] }
+
+// The failures that the reports from `first` on show, by the definition in README.md.
+fn failures_from(states: [Int], first: Int, roles: Roles) -> Int {
+  var count = 0, last: Role? = none
+  for index, state in states {
+    if index >= first and roles[state] == :down and last == :healthy { count += 1 }
+    if roles[state] != :excused { last = roles[state] }
+  }
+
+  count
+}
+
+test "in every short history, a count is right for any roles, and is given if they agree so far" {
+  counted: Roles = [:healthy, :excused, :excused, :down]
+  every_choice = List.filled_by(81, code => [1, 3, 9, 27].map(unit => Role.all[code / unit % 3]))
+
+  // There's a report each minute, which may expire before the next.
+  length = each(1, 2, 3)
+  periods = Periods.repeating(length * 1m, start: minute(0), keep: 1)
+  expires_after = each(1m, 30s)
+  for history in 0..4.pow(6) {
+    states = List.filled_by(6, index => history / 4.pow(index) % 4)
+    var timeline = Timeline.new(states[0], minute(0), expires_after, role_in(_, counted), periods)
+    for at in 1..states.size { timeline.report(states[at], minute(at)) }
+
+    summary = timeline.period_summary(minute(5), minute(5))
+    for choice in every_choice {
+      judged: Roles = [choice[0], choice[1], choice[2], choice[3]]
+      if Reliability(summary, state => judged[state]).failures is some(count) {
+        expect count == failures_from(states, states.size - length, judged)
+      } else {
+        expect states.any(state => judged[state] != counted[state])
+      }
+    }
+  }
+}
