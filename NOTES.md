@@ -1,11 +1,10 @@
 # Notes
 
 ## Open questions
-- Is it enough that a retirement can only go back as far as the entity's latest report? The ticket
-  lets the moment be past, but doesn't say what becomes of later reports that were already taken.
-  For now such a retirement is refused as out of order, and the refusal names the earliest moment
-  that would do. Taking those reports back would break rule 9. Even if they were only repeats, it
-  would change settled periods (rule 12), or else depend on the choice of periods (rule 13).
+- Is one exception to rule 16 acceptable? If an entity goes down after a run of excused states, each
+  of their roles decides whether that's a failure, however old they are. So that one period takes
+  time for each different state in the run, and no other period does. Skipping them would break
+  rule 8, or else lose that period's count.
 
 ## Rules that must always hold
 1. For each entity, time in all states plus unknown time equals the observed span exactly.
@@ -29,6 +28,8 @@
     number grows.
 15. An entity adds no time of any kind, overall or to any period, after the moment of its
     retirement.
+16. Reading the kept periods doesn't get slower for states that were only reported long before
+    them, except where rule 8 needs their roles.
 
 ## Other rules
 - A summary closes nothing. A report may still be dated before it, and so fill in time that it
@@ -46,8 +47,8 @@
 - An entity that's removed leaves the total, along with all its history. If it reports again, it
   starts afresh.
 - A summary of no entities has zero failures under any roles, and leaves a pool's count alone.
-- Summaries are only equal if their failures were counted with the same roles, for the states that
-  were reported, or if neither has a count.
+- Summaries are only equal if their failures were counted with the same roles, for the same states
+  that the count depends on, or if neither has a count.
 - A question about a period is checked for order first, and then for whether the period is on offer.
   Only after that is the answer none for an entity that never reported.
 - Listing the periods on offer is refused as out of order just as a summary is, or for a tracker, as
@@ -56,8 +57,6 @@
 - An empty list of boundaries makes one period, which covers all time.
 - An entity's period from before its first report, or after its retirement, is the same as a summary
   of no entities. So it has zero failures under any roles, even if the entity was given none.
-- Under other roles, any other period has a count of failures if they agree on each state that the
-  entity had reported before that period's end.
 - A visit that's ended by retirement is partial, and stays out of the averages, since nobody saw how
   long the state would have lasted.
 - A period that starts at the very moment of a retirement is after it, unless a report at that

@@ -168,7 +168,7 @@ too long for a Duration. It prints as `1h 30m`, and has `float_hours()`, `float_
   Those are counted as the reports come in, with the roles given to `new`. So `reliability.failures`
   is none, and there's no mean, if any entity in the summary or the pool was given no roles, or if a
   state that it reported now has another role. Roles may differ for states that it never reported.
-  A count of zero means that there were no failures.
+  A count of zero means that there were no failures. For a period, fewer states matter, as below.
 
 ## How periods count
 
@@ -188,10 +188,19 @@ too long for a Duration. It prints as `1h 30m`, and has `float_hours()`, `float_
     `crossing`, and can be negative.
 - **Moves, failures, `down_after_excused` and `found_down`** belong to the period of the report that
   shows them, even if the report before is in a period that's no longer kept.
+- **Under other roles,** a period has a count of failures exactly when `new` was given roles, and
+  these states keep the ones that it was given:
+  - each state that had time or a visit in the period
+  - if the first visit that began in the period and wasn't excused was down, the states that led up
+    to it. Those are the last one before it that wasn't excused, and the excused ones since, however
+    long ago they were reported.
+
+  A period from before the first report or after the retirement always has a count, of zero. A total
+  has a count if each entity has one.
 - **The overall figures** still cover the whole history.
 - **Cost.** Only a period in which a visit began takes any memory. A year of shifts for 500 machines
-  that each change state hourly takes about 460 MB. Like a summary, reading a period takes time for
-  each different state that the entity had reported by then.
+  that each change state hourly takes about 460 MB. Reading an entity's period takes time for the
+  states that its count depends on, as above, and not for any older ones.
 
 ## What's proved
 
@@ -290,7 +299,8 @@ These are only tested:
 
 - that a period's figures are right, beyond adding up to its span: how much of its time is in each
   state or unknown, its visit counts, mean visits, longest stays and moves, and its count of
-  failures under any roles. A second minute-by-minute model checks these.
+  failures under any roles. A second minute-by-minute model checks these, and the count is also
+  tried on every history of six reports, under every choice of roles.
 - that pooling all of an entity's periods gives its overall summary, and that `period_total` pools
   all the entities
 - that a period's figures as of a moment before a retirement are just as they'd be without it, and
@@ -301,5 +311,4 @@ These are only tested:
 - printing and converting an `Elapsed`
 - that a Timeline that was given no roles has no count of failures
 - that reporting, and reading every figure, aren't quadratic in the states, the entities or the
-  reports. Reading every period is only tested with a few states, and can take minutes if new ones
-  keep coming, such as job numbers. REVIEWS.md has an example.
+  reports, and that older states don't slow the reading of a period

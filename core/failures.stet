@@ -40,7 +40,7 @@ internal fn FailureCounter.report(edit self, state: State) -> ignorable Bool {
   @count > before
 }
 
-// The count so far. `states` has to have each state that was reported.
+// The count so far. `states` has to have each state that the count depends on.
 internal fn FailureCounter.total(self, states: [State]) -> FailureCount<State> {
   claim result.count == @count
   claim every state: State {
@@ -50,7 +50,7 @@ internal fn FailureCounter.total(self, states: [State]) -> FailureCount<State> {
   FailureCount { count: @count, roles: Map.of(states, state => (state, @roles.role_of(state))) }
 }
 
-// A number of failures, and the role that it was counted with for each state that was reported.
+// A number of failures, and the role that it was counted with for each state that it depends on.
 internal data FailureCount<State: Key + Copy + Owned> {
   count: Int = 0,
   roles: Map<State, Role> = Map(),

@@ -5,25 +5,28 @@
 // takes no longer for crossing more boundaries.
 
 import ./elapsed { Elapsed }
+import ./failures { Role }
 import ./figures { Figures }
 import ./periods { Period, Periods }
 import ./stay { Stay }
 import ./summary { Summary }
 import ./tally { Tally }
 
-// What was shown by a report that ended one visit and began another.
-internal data Change { ended: Stay, is_move: Bool, is_failure: Bool, states_reported: Size }
+// What was shown by a report that ended one visit and began another. `role` is that of the reported
+// state, if roles were given.
+internal data Change { ended: Stay, is_move: Bool, is_failure: Bool, role: Role? }
 
 // What happened from the start of a period's first visit to the start of its last.
 internal data Page<State: Key + Copy + Owned> {
   number: Int,
   start: ProofOnly<Moment>,
-
-  // How many different states the entity had reported by then, in all its history.
-  states_reported: Size = 1,
-
   tally: Tally<State> = Tally.new(),
   failures: Int = 0,
+
+  // The states that led up to the first visit here that wasn't excused, if that was down, back to
+  // the last that wasn't excused. They settle whether it was a failure, and no other state from
+  // before the period can matter. This is none until there's been such a visit.
+  lead_up: List<State>? = none,
 }
 
 // A page, with the last visit that began in its period. Neither will change again.
@@ -39,6 +42,10 @@ internal type Ledger<State: Key + Copy + Owned> {
   // The page of the period where the latest visit began, and that period.
   open: Page<State>,
   open_period: Period,
+
+  // If the latest visit is excused, the states before it, back to the last that wasn't. They may be
+  // from pages that have been dropped.
+  lead_up: Set<State>,
 
   // When the entity's first visit began, and its latest.
   internal readonly first_start: ProofOnly<Moment>,
@@ -76,8 +83,9 @@ internal fn Ledger.new(periods: Periods, first_report: Moment) -> Ledger<State> 
   Ledger {
     periods,
     closed: Deque(),
-    open: Page { number: periods.number_of(first_report), start },
+    open: Page { number: periods.number_of(first_report), start, lead_up: List<State>() },
     open_period: periods.holding(first_report),
+    lead_up: Set(),
     first_start: start,
     latest_start: start,
   }
@@ -121,7 +129,21 @@ internal fn Ledger.record(edit self, from: State, to: State, change: Change) {
 
   if change.is_move { @open.tally.add_move(from, to) }
   if change.is_failure { @open.failures += 1 }
-  @open.states_reported = change.states_reported
+  if change.role is some(role) { @follow_lead_up(from, role) }
+}
+
+// Notes that a visit with this role began on the open page, after one to `previous`.
+fn Ledger.follow_lead_up(edit self, previous: State, role: Role) {
+  if role == :excused {
+    @lead_up.add(previous)
+    return
+  }
+
+  if @open.lead_up is none {
+    @open.lead_up = if role == :down { @lead_up.keys() + [previous] } else { List<State>() }
+  }
+
+  @lead_up.clear()
 }
 
 fn Ledger.extend_page(edit self, state: State, stay: Stay) {
@@ -199,16 +221,19 @@ internal fn Ledger.summary(self, during: Moment, state: State, stay: Stay) -> Su
 }
 
 // The failures that were shown by the reports in a period that's on offer.
-internal fn Ledger.failures(self, during: Moment) -> Int {
-  number = @periods.number_of(during)
-  if @last_page_by(number) is some(page) and page.number == number { page.failures } else { 0 }
+internal fn Ledger.failures(self, during: Moment) -> Int { @page_of(during)?.failures else 0 }
+
+// The states whose roles that count depends on, besides the period's own.
+internal fn Ledger.lead_up_to(self, during: Moment) -> List<State> {
+  @page_of(during)?.lead_up else []
 }
 
-// A period's own page, or else the last one before it. For a period that's on offer, there's one
-// unless it ended before the first report.
-internal fn Ledger.last_page_by(self, number: Int) -> read Page<State>? {
-  if @open.number <= number { return @open }
-  (try @closed.get(@closed_before(number + 1) - 1)).page
+// A period's page, if a visit began in it.
+fn Ledger.page_of(self, during: Moment) -> read Page<State>? {
+  number = @periods.number_of(during)
+  if @open.number == number { return @open }
+  closed = try @closed.get(@closed_before(number))
+  if closed.page.number == number { closed.page } else { none }
 }
 
 // How many of the closed pages are for periods before this one.

@@ -199,7 +199,7 @@ pub fn Summary.add(edit self, other: Summary<State>) {
   }
 }
 
-// The number of failures, if each state that was reported had this role when they were counted.
+// The number of failures, if each state that it depends on had this role when they were counted.
 internal fn Summary.failures_under(self, role_of: pure fn(State) -> Role) -> Int? {
   spec agree = every state: State { (@counted_role(state) else role_of(state)) == role_of(state) }
 
@@ -281,7 +281,7 @@ pub spec fn Summary.figures(self, move: (State, State)) -> Figures {
   Figures.of(@of(move.0), i128(@unknown), @move_count(move.0, move.1))
 }
 
-// The role that a state had when the failures were counted, if they were and it was reported.
+// The role that a state had when the failures were counted, if they were and they depend on it.
 pub spec fn Summary.counted_role(self, state: State) -> Role? { (try @failures).roles.get(state) }
 
 internal spec fn Summary.counted_failures(self) -> Int { @failures?.count else 0 }

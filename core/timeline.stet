@@ -168,8 +168,8 @@ pub fn Timeline.report(edit self, state: State, at: Moment) fails OutOfOrder | R
     if is_in_time { @past.add_move(@visit.state, state) }
 
     if edit @ledger is some(ledger) {
-      states_reported = @past.states.size + Int(not @past.states.has(state))
-      change = Change { ended: stay, is_move: is_in_time, is_failure, states_reported }
+      role = @counter?.roles.role_of(state)
+      change = Change { ended: stay, is_move: is_in_time, is_failure, role }
       ledger.record(@visit.state, state, change)
     }
 
@@ -298,25 +298,16 @@ pub fn Timeline.period_summary(self, during: Moment, at: Moment) -> Summary<Stat
   ledger = @ledger else fail NotOnOffer { during, at }
   if not ledger.periods.is_on_offer(during, at) { fail NotOnOffer { during, at } }
 
-  if @is_gone_before(ledger.periods.holding(during)) { return Summary.new() }
-  page = ledger.last_page_by(ledger.periods.number_of(during)) else return Summary.new()
+  period = ledger.periods.holding(during)
+  if @is_yet_to_report(period) or @is_gone_before(period) { return Summary.new() }
   var summary = ledger.summary(during, @visit.state, @observed_stay(at))
 
-  // Whether a report is a failure depends on those before the period too. So the count comes with
-  // the role of every state that had been reported, and not just of the period's own.
+  // Whether a report is a failure can depend on some from before the period. So the count comes
+  // with the roles of those states too, and not just of the period's own.
   count = ledger.failures(during)
-  summary.set_failures(@counter.map(counter => {
-    FailureCounter { ..counter, count }.total(@first_states(page.states_reported))
-  }))
-
+  states = summary.states.keys() + ledger.lead_up_to(during)
+  summary.set_failures(@counter.map(counter => FailureCounter { ..counter, count }.total(states)))
   summary
-}
-
-// The first few different states that were reported.
-fn Timeline.first_states(self, count: Size) -> List<State> {
-  List.filled_by(count, index => {
-    if index < @past.states.size { @past.states.key_at(index) } else { @visit.state }
-  })
 }
 
 // The latest visit, as it stands at `at` if there's no other report.
@@ -334,6 +325,11 @@ fn Timeline.stay_until(self, at: Moment) -> Stay {
 fn Timeline.observed_stay(self, at: Moment) -> Stay {
   retired_at = @retirement_by(at) else return @stay_until(at)
   Stay { ..@stay_until(retired_at), kind: :partial }
+}
+
+// Whether a period ended before the first report.
+fn Timeline.is_yet_to_report(self, period: Period) -> Bool {
+  period.end is some(end) and end <= @first_report
 }
 
 // Whether retirement leaves nothing for a period. One that starts at that very moment may still
