@@ -1,7 +1,7 @@
 // Reports by shift at a real size. Work that grows much faster than the figures that are read takes
 // these tests past a test's limit.
 
-import timeinstate { Periods, Reliability, Role, Tracker }
+import timeinstate { Periods, Reliability, Role, Summary, Tracker }
 import ./helpers { minutes }
 
 const shifts_in_year = 3 * 365
@@ -21,6 +21,11 @@ fn plant(keep: Int) -> Tracker<Int, Machine> {
   Tracker.new(expires_after: none, role_of, Periods.repeating(8h, start: hour(0), keep))
 }
 
+// Each shift's total, asked for as in README.md's report by shift.
+fn report_by_shift(tracker: Tracker<Int, Machine>, now: Moment) -> List<Summary<Machine>> {
+  tracker.periods_on_offer(now).map(shift => tracker.period_total(shift.first_moment(), now))
+}
+
 test "ten years of shifts can be read if each report names a new job" {
   machines = 2
   var tracker = plant(keep: 10 * shifts_in_year)
@@ -38,4 +43,21 @@ test "ten years of shifts can be read if each report names a new job" {
   expect shifts.all(shift => Reliability(shift, role_of).failures == 2 * machines)
   expect shifts[0].span == minutes(8 * 60 * machines) and shifts[0].states.size == 6 * machines + 1
   expect Reliability(shifts[0], role_of).down == minutes(2 * 60 * machines)
+}
+
+test "a year's shifts can be read if a machine comes and goes every two minutes" {
+  machines = 30 * hours_in_year
+  var tracker = plant(keep: shifts_in_year)
+  for machine in 0..machines {
+    born = hour(0) + machine * 2m
+    tracker.report(machine, :running(0), born)
+    if machine % 10 == 0 { tracker.report(machine, :broken, born + 1m) }
+    tracker.retire(machine, born + 10m)
+  }
+
+  shifts = report_by_shift(tracker, hour(hours_in_year) - 1s)
+  expect shifts.size == shifts_in_year
+  expect shifts.all(shift => Reliability(shift, role_of).failures == 24)
+  expect shifts[1].span == minutes(240 * 10)
+  expect Reliability(shifts[1], role_of).down == minutes(24 * 9)
 }
