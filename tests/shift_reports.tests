@@ -61,3 +61,34 @@ test "a year's shifts can be read if a machine comes and goes every two minutes"
   expect shifts[1].span == minutes(240 * 10)
   expect Reliability(shifts[1], role_of).down == minutes(24 * 9)
 }
+
+// The ways in which a machine can be missing from nearly every kept shift.
+type Absence = retired_before_all | first_seen_in_last | in_order | out_of_order | by_correction
+
+test "a report takes no time for the shifts that a machine wasn't there for" {
+  count = 50_000
+  absence = each(Absence.all)
+  var tracker = plant(keep: count)
+  for machine in 0..count {
+    shift = match absence {
+      :retired_before_all => -1 - machine
+      :first_seen_in_last => count - 1
+      :in_order | :by_correction => machine
+      :out_of_order => machine * 7919 % count
+    }
+
+    tracker.report(machine, :running(machine), hour(8 * shift))
+    if absence == :by_correction { tracker.retire(machine, hour(8 * count)) }
+    if absence != :first_seen_in_last { tracker.retire(machine, hour(8 * shift + 1)) }
+  }
+
+  shifts = report_by_shift(tracker, hour(8 * count - 7))
+  expect shifts.size == count
+  expect shifts.count(shift => shift.span > 0) == match absence {
+    :retired_before_all => 0
+    :first_seen_in_last => 1
+    :in_order | :out_of_order | :by_correction => count
+  }
+
+  expect shifts.all(shift => shift.span == minutes(60 * shift.states.size))
+}
