@@ -51,9 +51,7 @@ fn main() {
   tracker.report("press", :broken, today + 1h)
   tracker.report("press", :running, today + 5h)
 
-  now = today + 9h
-  for shift in tracker.periods_on_offer(now) {
-    summary = tracker.period_total(shift.first_moment(), now)
+  for (shift, summary) in tracker.period_totals(today + 9h) {
     share = Reliability(summary, role_of).availability() else continue
     Console.print("{shift.first_moment()}: {share} of {summary.span}")
   }
@@ -131,6 +129,7 @@ number of periods that you keep.
 | `tracker.periods_on_offer(at)` | Lists them oldest first. Each has a `start` and an `end`, which are none if it has no limit, and a `first_moment()` to name it by. |
 | `tracker.period_summary(entity, during, at)` | Sums up one entity in the period that holds `during`, as of `at`, or is none if it never reported. |
 | `tracker.period_total(during, at)` | Pools all the entities in that period. |
+| `tracker.period_totals(at)` | Each period on offer with its total, oldest first. Loop over it, or call `list()`. |
 | `timeline.periods_on_offer(at)`, `timeline.period_summary(during, at)` | The same for a Timeline. |
 
 `new` keeps its `role_of`, so that has to be a named function or a table, or a call such as
@@ -201,6 +200,9 @@ too long for a Duration. It prints as `1h 30m`, and has `float_hours()`, `float_
 - **Cost.** Only a period in which a visit began takes any memory. A year of shifts for 500 machines
   that each change state hourly takes about 460 MB. Reading an entity's period takes time for the
   states that its count depends on, as above, and not for any older ones.
+- **Many retired entities.** Each `period_total` takes time for every entity, retired or not. So read
+  a whole report with `period_totals`, which gives the same summaries. It looks at each entity once,
+  and then only in the periods from its first report to its retirement.
 
 ## What's proved
 
@@ -301,8 +303,8 @@ These are only tested:
   state or unknown, its visit counts, mean visits, longest stays and moves, and its count of
   failures under any roles. A second minute-by-minute model checks these, and the count is also
   tried on every history of six reports, under every choice of roles.
-- that pooling all of an entity's periods gives its overall summary, and that `period_total` pools
-  all the entities
+- that pooling all of an entity's periods gives its overall summary, and that `period_total` and
+  `period_totals` pool all the entities
 - that a period's figures as of a moment before a retirement are just as they'd be without it, and
   that a period which starts at the very moment of one is empty unless a visit began then
 - that a report takes no longer if more periods are kept
@@ -311,4 +313,5 @@ These are only tested:
 - printing and converting an `Elapsed`
 - that a Timeline that was given no roles has no count of failures
 - that reporting, and reading every figure, aren't quadratic in the states, the entities or the
-  reports, and that older states don't slow the reading of a period
+  reports, that older states don't slow the reading of a period, and that `period_totals` takes no
+  time for an entity in the periods that it wasn't there for

@@ -5,6 +5,7 @@ pub module
 
 import ./core/elapsed
 import ./core/failures
+import ./core/period_totals
 import ./core/periods
 import ./core/reliability
 import ./core/summary
@@ -24,6 +25,7 @@ pub type NextState<State> = summary.NextState<State>
 pub type NotOnOffer = periods.NotOnOffer
 pub type OutOfOrder = timeline.OutOfOrder
 pub type Period = periods.Period
+pub type PeriodTotals<Entity, State> = period_totals.PeriodTotals<Entity, State>
 pub type Periods = periods.Periods
 pub type Reliability = reliability.Reliability
 pub type Retired = timeline.Retired

@@ -328,13 +328,13 @@ fn Timeline.observed_stay(self, at: Moment) -> Stay {
 }
 
 // Whether a period ended before the first report.
-fn Timeline.is_yet_to_report(self, period: Period) -> Bool {
+internal fn Timeline.is_yet_to_report(self, period: Period) -> Bool {
   period.end is some(end) and end <= @first_report
 }
 
 // Whether retirement leaves nothing for a period. One that starts at that very moment may still
 // have a visit of no length.
-fn Timeline.is_gone_before(self, period: Period) -> Bool {
+internal fn Timeline.is_gone_before(self, period: Period) -> Bool {
   @retirement_by(period.first_moment()) is not none and not period.has(@visit.since)
 }
 

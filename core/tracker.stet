@@ -1,6 +1,7 @@
 // Follows many entities, with a Timeline for each.
 
 import ./failures { Role, Roles, share_roles }
+import ./period_totals { PeriodTotals }
 import ./periods { NotOnOffer, Period, Periods }
 import ./summary { Summary }
 import ./timeline { Lifetime, OutOfOrder, Retired, Timeline }
@@ -160,7 +161,8 @@ pub fn Tracker.period_summary(self, entity: Entity, during: Moment, at: Moment) 
   none
 }
 
-// Pools all the entities' summaries of the period that holds `during`, as of `at`.
+// Pools all the entities' summaries of the period that holds `during`, as of `at`. That takes time
+// for each entity, retired or not, so use `period_totals` to read every period.
 pub fn Tracker.period_total(self, during: Moment, at: Moment) -> Summary<State>
     fails OutOfOrder | NotOnOffer {
   spec is_early = any _, timeline in @timelines { at < timeline.latest_report }
@@ -174,6 +176,14 @@ pub fn Tracker.period_total(self, during: Moment, at: Moment) -> Summary<State>
   var total = Summary<State>.new()
   for _, timeline in @timelines { total.add(timeline.period_summary(during, at)) }
   total
+}
+
+// An iterator over the periods on offer as of `at`, oldest first, each with its `period_total`. An
+// entity takes no time for the periods before its first report or after its retirement.
+pub fn Tracker.period_totals(self, at: Moment) -> PeriodTotals<Entity, State> fails OutOfOrder {
+  claim fails == any _, timeline in @timelines { at < timeline.latest_report }
+
+  PeriodTotals.new(@timelines, @periods_on_offer(at), at)
 }
 
 // The failure has the latest report of all, so that a caller can ask again for that moment.

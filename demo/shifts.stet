@@ -17,9 +17,7 @@ fn main() {
   tracker.report("press", :broken, today + 1h)
   tracker.report("press", :running, today + 5h)
 
-  now = today + 9h
-  for shift in tracker.periods_on_offer(now) {
-    summary = tracker.period_total(shift.first_moment(), now)
+  for (shift, summary) in tracker.period_totals(today + 9h) {
     share = Reliability(summary, role_of).availability() else continue
     Console.print("{shift.first_moment()}: {share} of {summary.span}")
   }

@@ -24,8 +24,7 @@ fn main() -> u8 {
 
   now = Moment.epoch() + hours * 1h - 1s
   var failures = 0
-  for shift in tracker.periods_on_offer(now) {
-    summary = tracker.period_total(shift.first_moment(), now)
+  for (_, summary) in tracker.period_totals(now) {
     failures += Reliability(summary, role_of).failures else return 1
   }
 

@@ -1,6 +1,6 @@
 // Compares the totals of the periods on offer with pooling each entity's own summary by hand.
 
-import timeinstate { Lifetime, OutOfOrder, Period, Periods, Summary, Tracker }
+import timeinstate { Lifetime, OutOfOrder, Periods, Summary, Tracker }
 import ./helpers { Machine, minute, role_of }
 
 // The numbers are small, so that reports and retirements often fall on a boundary.
@@ -22,11 +22,6 @@ fn Setup.tracker(self) -> Tracker<Int, Machine> {
 
   lifetime = @lifetime.map(limit => Lifetime(limit * 1m))
   Tracker.new(lifetime, if @has_roles { role_of } else { none }, periods)
-}
-
-fn totals_of(tracker: Tracker<Int, Machine>, now: Moment) -> List<(Period, Summary<Machine>)> {
-  tracker.periods_on_offer(now)
-    .map(period => (period, tracker.period_total(period.first_moment(), now)))
 }
 
 // `==` ignores the order of the states, the moves and the ties.
@@ -53,11 +48,11 @@ test "each period's total pools all the entities, in the order that they're list
     latest_report = tracker.timelines.map((_, timeline) => timeline.latest_report).max() else at
     now = latest_report + step.wait * 1m
     if step.wait < 0 and not tracker.timelines.is_empty() {
-      expect totals_of(tracker, now) fails OutOfOrder { at: now, latest_report }
+      expect tracker.period_totals(now) fails OutOfOrder { at: now, latest_report }
       continue
     }
 
-    totals = totals_of(tracker, now)
+    totals = tracker.period_totals(now).list()
     expect totals.map(((period, _)) => period) == tracker.periods_on_offer(now)
     for (period, total) in totals {
       during = period.first_moment()

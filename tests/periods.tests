@@ -246,5 +246,6 @@ test "a period that isn't on offer is refused, even if nothing has reported" {
 test "a tracker with no periods offers none" {
   tracker = Tracker<Text, Machine>.new(expires_after: none)
   expect tracker.periods_on_offer(minute(5)).is_empty()
+  expect tracker.period_totals(minute(5)).count() == 0
   expect tracker.period_total(minute(5), minute(5)) fails NotOnOffer { .. }
 }

@@ -197,3 +197,28 @@ test "an entity that never reported can't be retired" {
   expect tracker.summary("drill", minute(130))?.span == minutes(10)
   expect tracker.retired_at("drill") is none
 }
+
+test "a period's total follows a retirement's correction, a later report and a removal" {
+  var tracker = workshop()
+  tracker.report("press", :running, minute(0))
+  tracker.retire("press", minute(10))
+  tracker.report("lathe", :running, minute(400))
+  expect oldest_period(tracker) == Reliability { failures: 0 }
+
+  tracker.retire("press", minute(270))
+  expect oldest_period(tracker) == Reliability { healthy: minutes(30), failures: 0 }
+
+  tracker.report("press", :broken, minute(250))
+  expect oldest_period(tracker)
+    == Reliability { healthy: minutes(10), down: minutes(20), failures: 1 }
+
+  _ = tracker.remove("press")
+  expect oldest_period(tracker) == Reliability { failures: 0 }
+}
+
+// Period 240 as of minute 430, which has to be the same whichever way it's asked for.
+fn oldest_period(tracker: Tracker<Text, Machine>) -> Reliability {
+  total = tracker.period_total(minute(240), minute(430))
+  expect tracker.period_totals(minute(430)).first()?.1 == total
+  judged(total)
+}

@@ -23,7 +23,7 @@ fn plant(keep: Int) -> Tracker<Int, Machine> {
 
 // Each shift's total, asked for as in README.md's report by shift.
 fn report_by_shift(tracker: Tracker<Int, Machine>, now: Moment) -> List<Summary<Machine>> {
-  tracker.periods_on_offer(now).map(shift => tracker.period_total(shift.first_moment(), now))
+  tracker.period_totals(now).map(((_, total)) => total)
 }
 
 test "ten years of shifts can be read if each report names a new job" {
