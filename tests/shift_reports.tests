@@ -92,3 +92,18 @@ test "a report takes no time for the shifts that a machine wasn't there for" {
 
   expect shifts.all(shift => shift.span == minutes(60 * shift.states.size))
 }
+
+test "the shifts can be listed anew for each of 100,000 machines" {
+  machines = 100_000
+  var tracker = plant(keep: 3)
+  for machine in 0..machines { tracker.report(machine, :running(0), hour(0)) }
+
+  var span = minutes(0)
+  for machine in 0..machines {
+    for shift in tracker.periods_on_offer(hour(23)) {
+      span += (try tracker.period_summary(machine, shift.first_moment(), hour(23))).span
+    }
+  }
+
+  expect span == minutes(23 * 60 * machines)
+}
