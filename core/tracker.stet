@@ -1,5 +1,6 @@
 // Follows many entities, with a Timeline for each.
 
+import cost
 import ./failures { Role, Roles, share_roles }
 import ./period_totals { PeriodTotals }
 import ./periods { NotOnOffer, Period, Periods }
@@ -207,6 +208,9 @@ pub fn Tracker.latest_report(self) -> Moment? {
   claim if result is some(latest) {
     any _, timeline in @timelines { timeline.latest_report == latest }
   }
+
+  // Each question about the whole tracker starts here, so this mustn't grow with the entities.
+  claim cost.steps() <= 1
 
   @timelines.map((_, timeline) => timeline.latest_report).max()
 }

@@ -1,6 +1,6 @@
 // Work that grows much faster than its input takes these tests past a test's limit.
 
-import timeinstate { Periods, Reliability, Role, Summary, Timeline, Tracker }
+import timeinstate { OutOfOrder, Periods, Reliability, Role, Summary, Timeline, Tracker }
 import ./helpers { minute, minutes }
 
 test "what comes next can be read for each of 100,000 jobs" {
@@ -128,4 +128,27 @@ test "states from before the kept periods don't slow reading them, whatever thei
 
   expect counts.size == keep
   expect counts.sum() == if cycle.has(2) { keep / 2 - Int(old_role == :down) } else { 0 }
+}
+
+test "the latest report is at hand after each report, retirement and removal, in any order" {
+  count = 100_000
+  step = each(0, 1, 7919, count - 1)
+  var tracker = Tracker<Int, Int>.new(none, periods: Periods.repeating(1h, minute(0), keep: 1))
+
+  // A step of 0 makes all the times tie. Any other gives each entity a minute of its own.
+  times = List.filled_by(count, entity => minute(entity * step % count))
+  for entity, at in times {
+    tracker.report(entity, 0, at)
+    tracker.retire(entity, at)
+    expect tracker.periods_on_offer(minute(count)).size == 1
+  }
+
+  // Each removal takes away the latest report.
+  for entity in reverse tracker.timelines.keys().sorted_by(entity => times[entity]) {
+    expect tracker.latest_report() == times[entity]
+    expect tracker.periods_on_offer(times[entity] - 1us) fails OutOfOrder { .. }
+    _ = tracker.remove(entity)
+  }
+
+  expect tracker.latest_report() is none
 }
