@@ -2,6 +2,7 @@
 
 import cost
 import ./failures { Role, Roles, share_roles }
+import ./moment_tree { MomentTree }
 import ./period_totals { PeriodTotals }
 import ./periods { NotOnOffer, Period, Periods }
 import ./summary { Summary }
@@ -22,7 +23,14 @@ pub type Tracker<Entity: Key + Copy + Owned, State: Key + Copy + Owned> {
 
   // Each entity that has reported, retired or not.
   pub readonly timelines: Map<Entity, Timeline<State>>,
+
+  // The time of each one's latest report, at the same position.
+  latest_reports: MomentTree,
 }
+  claim @latest_reports.moments.size == @timelines.size
+  claim every position in 0..@timelines.size {
+    @latest_reports.moments[position] == @timelines.value_at(position).latest_report
+  }
   claim every _, timeline in @timelines { timeline.expires_after == @expires_after }
   claim every _, timeline in @timelines {
     identical(timeline.counter?.roles.role_of, @given_roles())
@@ -39,7 +47,13 @@ pub fn Tracker.new(
   claim result.expires_after == expires_after and result.timelines.is_empty()
   claim identical(result.given_roles(), role_of) and identical(result.periods, periods)
 
-  Tracker { expires_after, roles: share_roles(role_of), periods, timelines: Map() }
+  Tracker {
+    expires_after,
+    roles: share_roles(role_of),
+    periods,
+    timelines: Map(),
+    latest_reports: MomentTree.new(),
+  }
 }
 
 // Records that an entity was in a state at a moment. Each entity's reports have to be in order of
@@ -83,10 +97,12 @@ pub fn Tracker.report(edit self, entity: Entity, state: State, at: Moment)
     other == entity or identical(@timelines.get(other), (old self).timelines.get(other))
   }
 
-  if edit @timelines.get(entity) is some(timeline) {
-    timeline.report(state, at)
+  if @timelines.position(entity) is some(position) {
+    @timelines.value_at(position).report(state, at)
+    @latest_reports.advance(position, at)
   } else {
     @timelines[entity] = Timeline.with_shared_roles(state, at, @expires_after, @roles, @periods)
+    @latest_reports.push(at)
   }
 }
 
@@ -212,7 +228,7 @@ pub fn Tracker.latest_report(self) -> Moment? {
   // Each question about the whole tracker starts here, so this mustn't grow with the entities.
   claim cost.steps() <= 1
 
-  @timelines.map((_, timeline) => timeline.latest_report).max()
+  @latest_reports.latest()
 }
 
 // Stops an entity's observed span at a moment, and keeps its history. The moment can't be before
@@ -255,6 +271,7 @@ pub fn Tracker.remove(edit self, entity: Entity) -> Timeline<State>? {
     other == entity or identical(@timelines.get(other), (old self).timelines.get(other))
   }
 
+  @latest_reports.swap_remove(try @timelines.position(entity))
   @timelines.swap_remove(entity)
 }
 

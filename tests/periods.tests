@@ -249,3 +249,19 @@ test "a tracker with no periods offers none" {
   expect tracker.period_totals(minute(5)).count() == 0
   expect tracker.period_total(minute(5), minute(5)) fails NotOnOffer { .. }
 }
+
+test "listing the periods is refused by the latest report of the entities that are left" {
+  var tracker = Tracker<Text, Machine>.new(expires_after: none, role_of, periods: hours())
+  tracker.report("press", :running, minute(0))
+  tracker.report("lathe", :running, minute(500))
+  now = minute(200)
+  expect tracker.periods_on_offer(now) fails OutOfOrder { at: now, latest_report: minute(500) }
+
+  _ = tracker.remove("lathe")
+  expect tracker.periods_on_offer(now).map(period => period.first_moment())
+    == [0, 60, 120, 180].map(minute)
+  expect_minutes(tracker.period_total(minute(180), now), running: 20)
+
+  tracker.report("press", :running, minute(230))
+  expect tracker.periods_on_offer(now) fails OutOfOrder { at: now, latest_report: minute(230) }
+}
