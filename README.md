@@ -101,6 +101,21 @@ fn main() {
 - **The periods on offer** still follow the moment of asking. Those after the retirement are empty.
 - **Retiring again** corrects the moment.
 
+## Don't send a report twice
+
+**`OutOfOrder` doesn't drop every repeat.** If you send a batch again, the reports that share their
+entity's latest time are taken again, since nothing tells them from new ones. That can add visits,
+moves and failures. If `running` and then `broken` have the same time, sending both twice makes one
+failure two, with a repair of no length between them.
+
+**To resume a batch safely, go by position, and not by time.** Keep a count of the reports that
+you've given the tracker, including any that it refused, and carry on from the next one. A log's
+offsets or sequence numbers will do. Don't just skip the reports up to `latest_report`, since that
+loses any with the same time that hadn't been sent yet.
+
+Keep that position with the tracker, and no longer. A tracker isn't saved, so after a restart, make a
+new one and send the whole log. Do the same if you've lost the position.
+
 ## Calls
 
 Entities and states can be of any type that can be kept as a Map's key, such as a variant, a number,
@@ -145,7 +160,7 @@ too long for a Duration. It prints as `1h 30m`, and has `float_hours()`, `float_
   are exactly `expires_after` apart leave no gap. From then until the next report, time is unknown.
 - **Order.** A report, a retirement or a summary that's dated before its entity's latest report
   fails with `OutOfOrder`, so sort a log first. Reports with the same time count in the order given,
-  and can make a visit of no length.
+  and can make a visit of no length. So [don't send one twice](#dont-send-a-report-twice).
 - **Wrong clocks.** A report can't be taken back, so check `at` against your own clock first. One
   from the future blocks its entity, and the tracker's total, until then or until you remove it.
 - **Visits.** Each is in one of a state's three groups, which have a `count`, a `time` and a

@@ -102,7 +102,7 @@ internal fn Timeline.with_shared_roles(
 pub fn Timeline.latest_state(self) -> State { @visit.state }
 
 // Records that the entity was in a state at a moment. Reports with the same time count in the order
-// that they're given.
+// that they're given, even if they were given before.
 pub fn Timeline.report(edit self, state: State, at: Moment) fails OutOfOrder | Retired {
   claim (fails OutOfOrder) == (at < old @latest_report)
   claim (fails Retired) == (old self).is_retired_before(at)

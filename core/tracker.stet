@@ -57,7 +57,8 @@ pub fn Tracker.new(
 }
 
 // Records that an entity was in a state at a moment. Each entity's reports have to be in order of
-// time, but one entity may be ahead of another.
+// time, but one entity may be ahead of another. Those with the same time count in the order that
+// they're given, even if they were given before.
 pub fn Tracker.report(edit self, entity: Entity, state: State, at: Moment)
     fails OutOfOrder | Retired {
   claim (fails OutOfOrder)
