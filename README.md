@@ -140,7 +140,7 @@ number of periods that you keep.
 | `Summary.new()`, `summary.add(other)` | Pools entities and periods of your choice. |
 | `Reliability(summary, role_of)` | Gives `availability()`, `mean_time_between_failures()` and what they come from. |
 | `Periods.repeating(length, start, keep)` | Periods of one length, in both directions from `start`. Pass them to either `new` as `periods`. |
-| `Periods.between(boundaries, keep)` | Months, local days or uneven shifts. There's also a period before the first boundary, and one after the last. |
+| `Periods.between(boundaries, keep)` | Months, local days or uneven shifts. There's also a period before the first boundary, and one after the last, which [never ends](#how-periods-count). |
 | `tracker.periods_on_offer(at)` | Lists them oldest first. Each has a `start` and an `end`, which are none if it has no limit, and a `first_moment()` to name it by. |
 | `tracker.period_summary(entity, during, at)` | Sums up one entity in the period that holds `during`, as of `at`, or is none if it never reported. |
 | `tracker.period_total(during, at)` | Pools all the entities in that period. |
@@ -188,6 +188,11 @@ too long for a Duration. It prints as `1h 30m`, and has `float_hours()`, `float_
 
 - **Choosing.** A period includes its start, and not its end. A length that isn't above zero,
   boundaries that don't strictly rise, or a `keep` below 1 fails with `BadPeriods`.
+- **A list of boundaries runs out without warning.** The period that starts at its last boundary
+  never ends, so all later time and failures go into it. With boundaries at hours 0, 1 and 2, a
+  failure in the tenth hour is in the period that starts at hour 2. You can recognize that period
+  because its `end` is none. A list can't be extended, short of making a new tracker and feeding in
+  every report again, so make it reach well ahead. All of a tracker's entities share one copy.
 - **Asking.** The period that holds `at`, so far, and the `keep - 1` before it are on offer. Any
   other fails with `NotOnOffer`. An `at` that's too early fails with `OutOfOrder`, as for a summary.
 - **Time** is cut at the boundaries. An entity adds nothing before its first report.

@@ -64,7 +64,8 @@ pub fn Periods.repeating(length: Duration, start: Moment, keep: Int) -> Periods 
   Periods { boundaries: :repeating(length, start), keep }
 }
 
-// A period between each boundary and the next, one before the first, and one after the last.
+// A period between each boundary and the next, one before the first, and one after the last. That
+// one never ends, and the list can't be extended, so it should reach well ahead.
 pub fn Periods.between(boundaries: [Moment], keep: Int) -> Periods fails BadPeriods {
   claim succeeds == (is_rising(boundaries) and keep >= 1)
   claim if succeeds {

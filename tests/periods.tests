@@ -265,3 +265,14 @@ test "listing the periods is refused by the latest report of the entities that a
   tracker.report("press", :running, minute(230))
   expect tracker.periods_on_offer(now) fails OutOfOrder { at: now, latest_report: minute(230) }
 }
+
+test "the last period of a list never ends, and takes all later time" {
+  listed = Periods.between([0, 60, 120].map(minute), keep: 4)
+  press = timeline_of(listed, [(0, :running), (550, :broken)])
+  now = minute(600)
+  expect press.periods_on_offer(now).last() == Period { start: minute(120), end: none }
+
+  last = press.period_summary(minute(each(120, 550)), now)
+  expect_minutes(last, running: 430, broken: 50)
+  expect judged(last).failures == 1
+}
