@@ -90,7 +90,10 @@ fn raise_peaks(edit peaks: List<Moment>, moments: [Moment], start: Size, moment:
 
   var position = start
   while peaks[position] < moment {
+    // Only this position's peak can be out of date.
     invariant position < peaks.size and are_peaks_except(moments, peaks, position)
+
+    // All that it can be missing is `moment`.
     invariant is_peak(max(peaks[position], moment), moments, peaks, position)
     decreases position
 
