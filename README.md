@@ -253,8 +253,7 @@ For several entities:
   up to its span too.
 - `total` covers each entity in the tracker once. It's refused exactly when one of them has reported
   after the moment of asking. The refusal names the latest report, and asking as of then succeeds.
-- `latest_report()` is the latest of the entities that are left, and takes no longer if there are
-  more of them.
+- `latest_report()` is the latest report of the entities that haven't been removed.
 
 For any summary:
 
@@ -329,8 +328,8 @@ These are only tested:
   `period_totals` pool all the entities
 - that a period's figures as of a moment before a retirement are just as they'd be without it, and
   that a period which starts at the very moment of one is empty unless a visit began then
-- that a report takes no longer if more periods are kept, and that listing the periods takes no
-  longer if there are more entities
+- that a report takes no longer if more periods are kept, and that `latest_report()` and listing the
+  periods take no longer if there are more entities
 - that rounding keeps availability from 0 to 1, and gives exactly 1 if there was no down time
 - the order of `summary.states`, and of next states that tie
 - printing and converting an `Elapsed`
