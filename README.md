@@ -113,8 +113,8 @@ you've given the tracker, including any that it refused, and carry on from the n
 offsets or sequence numbers will do. Don't just skip the reports up to `latest_report`, since that
 loses any with the same time that hadn't been sent yet.
 
-Keep that position with the tracker, and no longer. A tracker isn't saved, so after a restart, make a
-new one and send the whole log. Do the same if you've lost the position.
+A position only holds for the tracker that was given those reports. A tracker isn't saved, so after
+a restart, make a new one and send the whole log. Do the same if you've lost the position.
 
 ## Calls
 
@@ -144,8 +144,8 @@ number of periods that you keep.
 | `tracker.periods_on_offer(at)` | Lists them oldest first. Each has a `start` and an `end`, which are none if it has no limit, and a `first_moment()` to name it by. |
 | `tracker.period_summary(entity, during, at)` | Sums up one entity in the period that holds `during`, as of `at`, or is none if it never reported. |
 | `tracker.period_total(during, at)` | Pools all the entities in that period. |
-| `tracker.period_totals(at)` | Each period on offer with its total, oldest first. Loop over it, or call `list()`. |
 | `timeline.periods_on_offer(at)`, `timeline.period_summary(during, at)` | The same for a Timeline. |
+| `tracker.period_totals(at)` | Each period on offer with its total, oldest first. Loop over it, or call `list()`. |
 
 `new` keeps its `role_of`, so that has to be a named function or a table, or a call such as
 `role_in(_, settings)`. `Reliability` takes a name or a closure.
@@ -220,9 +220,9 @@ too long for a Duration. It prints as `1h 30m`, and has `float_hours()`, `float_
 - **Cost.** Only a period in which a visit began takes any memory. A year of shifts for 500 machines
   that each change state hourly takes about 460 MB. Reading an entity's period takes time for the
   states that its count depends on, as above, and not for any older ones.
-- **Many retired entities.** Each `period_total` takes time for every entity, retired or not. So read
-  a whole report with `period_totals`, which gives the same summaries. It looks at each entity once,
-  and then only in the periods from its first report to its retirement.
+- **Many retired entities.** Each `period_total` takes time for every entity, retired or not. So
+  read a whole report with `period_totals`, which gives the same summaries. It looks at each entity
+  once, and then only in the periods from its first report to its retirement.
 
 ## What's proved
 
@@ -323,7 +323,7 @@ These are only tested:
 - that a period's figures are right, beyond adding up to its span: how much of its time is in each
   state or unknown, its visit counts, mean visits, longest stays and moves, and its count of
   failures under any roles. A second minute-by-minute model checks these, and the count is also
-  tried on every history of six reports, under every choice of roles.
+  tried on every history of six reports among four states, judged with every choice of roles.
 - that pooling all of an entity's periods gives its overall summary, and that `period_total` and
   `period_totals` pool all the entities
 - that a period's figures as of a moment before a retirement are just as they'd be without it, and

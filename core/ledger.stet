@@ -25,7 +25,8 @@ internal data Page<State: Key + Copy + Owned> {
 
   // The states that led up to the first visit here that wasn't excused, if that was down, back to
   // the last that wasn't excused. They settle whether it was a failure, and no other state from
-  // before the period can matter. This is none until there's been such a visit.
+  // before the period can matter. This is none until there's been such a visit, except on the first
+  // page, which has nothing before it.
   lead_up: List<State>? = none,
 }
 
