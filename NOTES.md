@@ -1,35 +1,28 @@
 # Notes
 
-## Open questions
-- Is one exception to rule 16 acceptable? If an entity goes down after a run of excused states, each
-  of their roles decides whether that's a failure, however old they are. So that one period takes
-  time for each different state in the run, and no other period does. Skipping them would break
-  rule 8, or else lose that period's count.
-
 ## Rules that must always hold
-1. For each entity, time in all states plus unknown time equals the observed span exactly.
+1. For each entity, time in all states plus unknown time equals the observed span exactly, and in
+   each period it equals the part of that span which lies in the period. The span stops at the
+   moment of retirement, so an entity adds no time of any kind after that.
 2. Repeating a state never starts a new visit, unless the previous report had expired.
 3. A visit whose start or end wasn't seen stays out of average visit lengths.
 4. Nothing is made up about a silence: it's in no state, and no move is counted across it.
 5. Excused and unknown time count neither for availability nor against it.
 6. A report or a retirement changes only its own entity, and one that's refused changes nothing.
-7. Each change from healthy to down is exactly one failure. Putting excused visits or silences
-   anywhere between an entity's reports never changes its count.
-8. A count of failures that's given is right for the roles that it's given for.
-9. No reports are kept, and a report takes no longer as the history or the number of states grows.
-10. In each period, an entity's time in all states plus unknown time equals exactly the part of its
-    observed span that lies in that period.
-11. While all of an entity's periods are on offer, pooling them gives its overall figures.
-12. Once an entity has reported later than a period's end, its figures for that period, under the
-    roles first given, never change while they're on offer.
-13. A boundary neither starts nor ends a visit, and choosing periods changes no overall figure.
-14. Memory may grow with the number of periods to keep, but not with the history. A report may take
-    time for the periods that it crosses, up to that number, and otherwise takes no longer as that
-    number grows.
-15. An entity adds no time of any kind, overall or to any period, after the moment of its
-    retirement.
-16. Reading the kept periods doesn't get slower for states that were only reported long before
-    them, except where rule 8 needs their roles.
+7. A count of failures that's given is right for the roles that it's given for. Each change from
+   healthy to down is exactly one failure, whatever excused visits or silences lie between.
+8. Periods only divide up a history. A boundary neither starts nor ends a visit, and while all of an
+   entity's periods are on offer, pooling them gives the overall figures that it would have with no
+   periods.
+9. Once an entity has reported later than a period's end, its figures for that period, under the
+   roles first given, never change while they're on offer.
+10. Cost doesn't grow with the history.
+    - No reports are kept, though memory may grow with the number of periods to keep.
+    - A report takes no longer as the history, the number of states or the number of periods to keep
+      grows. It may only take time for the periods that it crosses, up to that number.
+    - Reading a period takes no time for states that were only reported long before it. The one
+      exception is the period in which an entity goes down after a run of different excused states.
+      That may take time for each of them, since rule 7 needs their roles.
 
 ## Other rules
 - A summary closes nothing. A report may still be dated before it, and so fill in time that it
