@@ -1,4 +1,4 @@
-fn minute(n: Int) -> Moment { Moment.epoch() + n * 1m }
+import ../tests/helpers { minute }
 
 fn period(start: Int?, end: Int?) -> Period {
   Period { start: start.map(minute), end: end.map(minute) }

@@ -1,5 +1,5 @@
-fn minute(n: Int) -> Moment { Moment.epoch() + n * 1m }
-fn minutes(n: Int) -> Elapsed { Elapsed.from(n * 1m) }
+import ../tests/helpers { minute, minutes }
+
 fn hour(start: Int) -> Period { Period { start: minute(start), end: minute(start + 60) } }
 
 fn complete_visit(from: Int, to: Int) -> Stay {

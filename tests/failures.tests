@@ -1,23 +1,8 @@
-import timeinstate { Lifetime, OutOfOrder, Reliability, Role, Summary, Timeline, Tracker }
-import ./helpers { minute, minutes }
-
-type Machine = running | off | service | broken | jammed
-
-table role_of(state: Machine) -> Role {
-  :running           => :healthy
-  :off or :service   => :excused
-  :broken or :jammed => :down
-}
+import timeinstate { OutOfOrder, Reliability, Role, Summary, Timeline, Tracker }
+import ./helpers { Machine, minute, minutes, role_of, timeline_of }
 
 fn off_is_healthy(state: Machine) -> Role {
   if state == :off { :healthy } else { role_of(state) }
-}
-
-// Each report is a minute and a state.
-fn timeline_of(reports: [(Int, Machine)], expires_after: Lifetime? = none) -> Timeline<Machine> {
-  var timeline = Timeline.new(reports[0].1, minute(reports[0].0), expires_after, role_of)
-  for (at, state) in reports[1..] { timeline.report(state, minute(at)) }
-  timeline
 }
 
 test "a machine that's broken after each of ten nights off has ten failures" {

@@ -5,15 +5,15 @@ import timeinstate {
   Elapsed, Lifetime, NeverReported, OutOfOrder, Reliability, Retired, Role, Summary, Timeline,
   Tracker, Visits,
 }
-import ./helpers { Machine, minute, minutes }
+import ./helpers { Roles, State, minute, minutes, role_in }
 
 // With three, a removal can come from the middle.
 type Entity = press | lathe | drill
 
-data Report { entity: Entity, state: Machine, at: Int }
+data Report { entity: Entity, state: State, at: Int }
 
 // A state of none is unknown.
-data Stretch { state: Machine?, length: Int }
+data Stretch { state: State?, length: Int }
 
 // Each report takes no time, and is followed by the minutes until the next.
 fn runs_of(reports: [Report], lifetime: Int?, now: Int) -> List<Stretch> {
@@ -33,12 +33,12 @@ fn runs_of(reports: [Report], lifetime: Int?, now: Int) -> List<Stretch> {
 
 // A run, with what's known of its neighbors, and the states of all its entity's earlier runs.
 data Run {
-  state: Machine?,
+  state: State?,
   length: Int,
-  before: Machine?,
-  after: Machine?,
+  before: State?,
+  after: State?,
   is_ongoing: Bool,
-  earlier: List<Machine>,
+  earlier: List<State>,
 }
 
 fn model_of(reports: [Report], lifetime: Int?, now: Int, retired_at: Int? = none) -> List<Run> {
@@ -57,22 +57,18 @@ fn model_of(reports: [Report], lifetime: Int?, now: Int, retired_at: Int? = none
 fn Run.is_complete(self) -> Bool { @before is not none and @after is not none }
 fn time_of(runs: [Run]) -> Elapsed { minutes(runs.sum(run => run.length)) }
 
-// A role for each state. They're generated, so that several states may be down, or none.
-type Roles = [Role; 4]
-
-fn role_in(state: Machine, roles: Roles) -> Role { roles[Int(state)] }
-fn role(state: Machine?, roles: Roles) -> Role? { role_in(try state, roles) }
+fn role(state: State?, roles: Roles) -> Role? { role_in(try state, roles) }
 
 fn visits_of(runs: [Run]) -> Visits {
   longest = runs.map(run => run.length).max() else 0
   Visits { count: runs.size, time: time_of(runs), longest: minutes(longest) }
 }
 
-fn expect_same(summary: Summary<Machine>, runs: [Run], roles: Roles) {
+fn expect_same(summary: Summary<State>, runs: [Run], roles: Roles) {
   expect summary.span == time_of(runs)
   expect summary.unknown == time_of(runs.filter(run => run.state is none))
   expect summary.states.keys() == Set.of(runs.filter_map(run => run.state)).keys()
-  for state in Machine.all {
+  for state in State.all {
     visits = runs.filter(run => run.state == state)
     complete = visits.filter(run => run.is_complete())
     totals = summary.of(state)
@@ -86,7 +82,7 @@ fn expect_same(summary: Summary<Machine>, runs: [Run], roles: Roles) {
     expect totals.mean_visit()
       == if complete.is_empty() { none } else { some(time_of(complete) / complete.size) }
 
-    for to in Machine.all {
+    for to in State.all {
       expect summary.move_count(state, to) == visits.count(run => run.after == to)
     }
 
@@ -102,7 +98,7 @@ fn expect_same(summary: Summary<Machine>, runs: [Run], roles: Roles) {
     }
   }
 
-  expect_same_reliability(Reliability(summary, state => roles[Int(state)]), runs, roles)
+  expect_same_reliability(Reliability(summary, state => role_in(state, roles)), runs, roles)
 }
 
 fn expect_same_reliability(
@@ -139,7 +135,7 @@ fn expect_same_reliability(
 type Delay = Int where -1 <= it <= 5
 type Wait = Int where 0 <= it <= 5
 type Limit = Int where 1 <= it <= 4
-data Step { entity: Entity, state: Machine, delay: Delay, wait: Wait }
+data Step { entity: Entity, state: State, delay: Delay, wait: Wait }
 
 // The entity is removed after the step with this index. Keeping these apart from the steps leaves
 // room for long histories.
@@ -151,7 +147,7 @@ type Notice = Int where -5 <= it <= 10
 data Retirement { entity: Entity, after_step: StepIndex, notice: Notice }
 
 fn expect_same_tracker(
-  tracker: Tracker<Entity, Machine>,
+  tracker: Tracker<Entity, State>,
   kept: [Report],
   retired: Map<Entity, Int>,
   lifetime: Int?,
@@ -201,7 +197,7 @@ test "every summary agrees with the model" (
   roles: Roles,
 ) {
   var tracker =
-    Tracker<Entity, Machine>.new(lifetime.map(limit => Lifetime(limit * 1m)), role_in(_, roles))
+    Tracker<Entity, State>.new(lifetime.map(limit => Lifetime(limit * 1m)), role_in(_, roles))
   var kept = List<Report>(), retired = Map<Entity, Int>(), clock = 0
   for index, step in steps {
     clock += step.delay
@@ -250,12 +246,7 @@ test "every summary agrees with the model" (
 
 // An entity's reports, and the roles that it was given. Those are the ones that it's judged with,
 // but for a few changes, since roles that were drawn afresh would seldom agree.
-data Member {
-  first: Machine,
-  later: List<Machine>,
-  has_roles: Bool,
-  changes: List<(Machine, Role)>,
-}
+data Member { first: State, later: List<State>, has_roles: Bool, changes: List<(State, Role)> }
 
 fn Member.roles(self, judged_with: Roles) -> Roles {
   var roles = judged_with
@@ -267,7 +258,7 @@ test "a pool has the right count of failures, or none if its roles differ" (
   members: [Member; 3],
   roles: Roles,
 ) {
-  var pool = Summary<Machine>.new(), runs = List<Run>(), is_counted = true
+  var pool = Summary<State>.new(), runs = List<Run>(), is_counted = true
   for member in members {
     own_roles = member.roles(roles)
     var timeline = if member.has_roles {

@@ -1,23 +1,7 @@
 // When a period has a count of failures under other roles, and that the count is then right.
 
 import timeinstate { Periods, Reliability, Role, Summary, Timeline }
-import ./helpers { minute }
-
-type Machine = running | service | cleaning | broken | jammed
-
-table role_of(state: Machine) -> Role {
-  :running              => :healthy
-  :service or :cleaning => :excused
-  :broken or :jammed    => :down
-}
-
-// Each report is a minute and a state.
-fn timeline_of(reports: [(Int, Machine)], keep: Int = 4) -> Timeline<Machine> {
-  hours = Periods.repeating(1h, start: minute(0), keep)
-  var timeline = Timeline.new(reports[0].1, minute(reports[0].0), none, role_of, hours)
-  for (at, state) in reports[1..] { timeline.report(state, minute(at)) }
-  timeline
-}
+import ./helpers { Machine, Roles, State, hours, minute, role_in, role_of, timeline_of }
 
 // The count if one state is given another role.
 fn failures_if(summary: Summary<Machine>, changed: Machine, role: Role) -> Int? {
@@ -25,8 +9,11 @@ fn failures_if(summary: Summary<Machine>, changed: Machine, role: Role) -> Int? 
 }
 
 test "a failure depends on the states that led up to it, even in periods that aren't kept" {
-  press =
-    timeline_of([(0, :running), (30, :service), (70, :cleaning), (130, :broken)], keep: each(1, 4))
+  press = timeline_of(
+    [(0, :running), (30, :service), (70, :off), (130, :broken)],
+    periods: hours(keep: each(1, 4)),
+  )
+
   period = press.period_summary(minute(120), minute(150))
   expect Reliability(period, role_of).failures == 1
   expect failures_if(period, :jammed, :healthy) == 1
@@ -35,23 +22,20 @@ test "a failure depends on the states that led up to it, even in periods that ar
 }
 
 test "a count doesn't depend on the states before those" {
-  press = timeline_of([(0, :service), (10, :jammed), (20, :running), (60, :broken)])
+  press =
+    timeline_of([(0, :service), (10, :jammed), (20, :running), (60, :broken)], periods: hours())
   period = press.period_summary(minute(60), minute(90))
   expect failures_if(period, :service, :down) == 1 and failures_if(period, :jammed, :healthy) == 1
   expect failures_if(period, :running, :down) is none
 }
 
-// The states are numbers, and each of these gives them their roles.
-type Roles = [Role; 4]
-
-fn role_in(state: Int, roles: Roles) -> Role { roles[state] }
-
 // The failures that the reports from `first` on show, by the definition in README.md.
-fn failures_from(states: [Int], first: Int, roles: Roles) -> Int {
+fn failures_from(states: [State], first: Int, roles: Roles) -> Int {
   var count = 0, last: Role? = none
   for index, state in states {
-    if index >= first and roles[state] == :down and last == :healthy { count += 1 }
-    if roles[state] != :excused { last = roles[state] }
+    role = role_in(state, roles)
+    if index >= first and role == :down and last == :healthy { count += 1 }
+    if role != :excused { last = role }
   }
 
   count
@@ -66,17 +50,17 @@ test "in every short history, a count is right for any roles, and is given if th
   periods = Periods.repeating(length * 1m, start: minute(0), keep: 1)
   expires_after = each(1m, 30s)
   for history in 0..4.pow(6) {
-    states = List.filled_by(6, index => history / 4.pow(index) % 4)
+    states = List.filled_by(6, index => State.all[history / 4.pow(index) % 4])
     var timeline = Timeline.new(states[0], minute(0), expires_after, role_in(_, counted), periods)
     for at in 1..states.size { timeline.report(states[at], minute(at)) }
 
     summary = timeline.period_summary(minute(5), minute(5))
     for choice in every_choice {
       judged: Roles = [choice[0], choice[1], choice[2], choice[3]]
-      if Reliability(summary, state => judged[state]).failures is some(count) {
+      if Reliability(summary, state => role_in(state, judged)).failures is some(count) {
         expect count == failures_from(states, states.size - length, judged)
       } else {
-        expect states.any(state => judged[state] != counted[state])
+        expect states.any(state => role_in(state, judged) != role_in(state, counted))
       }
     }
   }

@@ -1,29 +1,10 @@
 import timeinstate {
-  Lifetime, NotOnOffer, OutOfOrder, Period, Periods, Reliability, Role, StateTotals, Summary,
-  Timeline, Tracker,
+  NotOnOffer, OutOfOrder, Period, Periods, Reliability, Role, StateTotals, Summary, Tracker,
 }
-import ./helpers { minute, minutes }
+import ./helpers { Machine, hours, judged, minute, minutes, role_of, timeline_of }
 
-type Machine = running | off | broken
-
-table role_of(state: Machine) -> Role {
-  :running => :healthy
-  :off     => :excused
-  :broken  => :down
-}
-
-fn hours(keep: Int = 4) -> Periods { Periods.repeating(1h, start: minute(0), keep) }
-
-// Each report is a minute and a state.
-fn timeline_of(
-  periods: Periods?,
-  reports: [(Int, Machine)],
-  expires_after: Lifetime? = none,
-) -> Timeline<Machine> {
-  var timeline = Timeline.new(reports[0].1, minute(reports[0].0), expires_after, role_of, periods)
-  for (at, state) in reports[1..] { timeline.report(state, minute(at)) }
-  timeline
-}
+// The only states that these tests report.
+const reported: List<Machine> = [:running, :off, :broken]
 
 fn expect_minutes(
   summary: Summary<Machine>,
@@ -32,27 +13,23 @@ fn expect_minutes(
   broken: Int = 0,
   unknown: Int = 0,
 ) {
-  expect Machine.all.map(state => summary.of(state).time()) == [running, off, broken].map(minutes)
+  expect reported.map(state => summary.of(state).time()) == [running, off, broken].map(minutes)
   expect summary.unknown == minutes(unknown)
   expect summary.span == minutes(running + off + broken + unknown)
 }
 
 // The visits to `running`, `off` and `broken`.
 fn visits(summary: Summary<Machine>) -> List<Int> {
-  Machine.all.map(state => summary.of(state).visit_count())
+  reported.map(state => summary.of(state).visit_count())
 }
-
-fn judged(summary: Summary<Machine>) -> Reliability { Reliability(summary, role_of) }
 
 test "half a shift of down time shows, after 90 days of running" {
   t = 90 * 24 * 60
   shifts = Periods.repeating(8h, start: minute(0), keep: 3)
-  press = timeline_of(shifts, [
-    (0, :running),
-    (t + 60, :broken),
-    (t + 300, :running),
-    (t + 481, :running),
-  ])
+  press = timeline_of(
+    [(0, :running), (t + 60, :broken), (t + 300, :running), (t + 481, :running)],
+    periods: shifts,
+  )
 
   now = minute(t + 481)
   shift = press.period_summary(minute(t), now)
@@ -77,7 +54,8 @@ test "half a shift of down time shows, after 90 days of running" {
 }
 
 test "a repair that crosses two boundaries is one visit" {
-  press = timeline_of(hours(), [(0, :running), (50, :broken), (130, :running), (180, :off)])
+  press =
+    timeline_of([(0, :running), (50, :broken), (130, :running), (180, :off)], periods: hours())
   now = minute(200)
 
   first = press.period_summary(minute(0), now)
@@ -117,7 +95,7 @@ test "a repair that crosses two boundaries is one visit" {
 }
 
 test "asking closes nothing, and a failure after a silence is in the period of its report" {
-  var press = timeline_of(hours(), [(40, :running)], expires_after: 30m)
+  var press = timeline_of([(40, :running)], expires_after: 30m, periods: hours())
   expect_minutes(press.period_summary(minute(0), minute(100)), running: 20)
   expect_minutes(press.period_summary(minute(60), minute(100)), running: 10, unknown: 30)
 
@@ -136,13 +114,14 @@ test "asking closes nothing, and a failure after a silence is in the period of i
   expect_minutes(latest, broken: 20)
   expect latest.moves.is_empty() and judged(latest).failures == 1 and judged(latest).found_down == 1
 
-  forgetful = timeline_of(hours(keep: 1), [(40, :running), (65, :running), (180, :broken)], 30m)
+  forgetful =
+    timeline_of([(40, :running), (65, :running), (180, :broken)], 30m, periods: hours(keep: 1))
   expect forgetful.period_summary(minute(180), now) == latest
 }
 
 test "days can be of uneven length" {
   days = Periods.between([0, 1440, 2820].map(minute), keep: 10)
-  press = timeline_of(days, [(-30, :running), (2800, :broken), (2850, :running)])
+  press = timeline_of([(-30, :running), (2800, :broken), (2850, :running)], periods: days)
   now = minute(5000)
   summaries = press.periods_on_offer(now).map(day => press.period_summary(day.first_moment(), now))
   expect summaries.map(day => judged(day).failures) == [some(0), some(0), some(1), some(0)]
@@ -155,7 +134,7 @@ test "days can be of uneven length" {
 
 test "a report that's a thousand years of seconds ahead is taken at once" {
   seconds = Periods.repeating(1s, start: minute(0), keep: each(3, Int.max_value()))
-  press = timeline_of(seconds, [(0, :running), (365_000 * 24 * 60, :broken)])
+  press = timeline_of([(0, :running), (365_000 * 24 * 60, :broken)], periods: seconds)
   now = press.latest_report
   latest = press.period_summary(now, now)
   expect latest.span == 0 and latest.moves.values() == [1] and judged(latest).failures == 1
@@ -165,13 +144,13 @@ test "a report that's a thousand years of seconds ahead is taken at once" {
 }
 
 test "a moment of asking that's out of order is refused as that, whatever the period" {
-  press = timeline_of(hours(), [(0, :running), (70, :broken)])
+  press = timeline_of([(0, :running), (70, :broken)], periods: hours())
   expect press.period_summary(minute(each(0, 600)), minute(69)) fails OutOfOrder { .. }
   expect press.periods_on_offer(minute(69)) fails OutOfOrder { .. }
 }
 
 test "with no periods chosen, none is on offer" {
-  press = timeline_of(none, [(0, :running)])
+  press = timeline_of([(0, :running)])
   expect press.periods_on_offer(minute(5)).is_empty()
   expect press.period_summary(minute(0), minute(5)) fails NotOnOffer { .. }
 }
@@ -268,7 +247,7 @@ test "listing the periods is refused by the latest report of the entities that a
 
 test "the last period of a list never ends, and takes all later time" {
   listed = Periods.between([0, 60, 120].map(minute), keep: 4)
-  press = timeline_of(listed, [(0, :running), (550, :broken)])
+  press = timeline_of([(0, :running), (550, :broken)], periods: listed)
   now = minute(600)
   expect press.periods_on_offer(now).last() == Period { start: minute(120), end: none }
 

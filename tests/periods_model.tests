@@ -4,23 +4,20 @@
 import timeinstate {
   Lifetime, NotOnOffer, OutOfOrder, Periods, Reliability, Retired, Role, Summary, Tracker, Visits,
 }
-import ./helpers { Machine, minute, minutes }
+import ./helpers { Roles, State, minute, minutes, role_in }
 
 // The numbers are small, so that reports and expiries often fall on a boundary.
 type Small = Int where 1 <= it <= 5
 type Delay = Int where 0 <= it <= 7
-type Roles = [Role; 4]
 type Entity = press | lathe
 
 // A first boundary and a length, or a first boundary and the gaps to the others.
 type Calendar = repeating(Delay, Small) | listed(Delay, List<Small>)
 
 // Each entity has its own clock, so one is often ahead.
-data Step { entity: Entity, state: Machine, delay: Delay, wait: Delay }
+data Step { entity: Entity, state: State, delay: Delay, wait: Delay }
 data Setup { calendar: Calendar, lifetime: Small?, roles: Roles }
-data Report { entity: Entity, state: Machine, at: Int }
-
-fn role_in(state: Machine, roles: Roles) -> Role { roles[Int(state)] }
+data Report { entity: Entity, state: State, at: Int }
 
 fn boundaries_of(first: Int, gaps: [Small]) -> List<Int> {
   List.filled_by(gaps.size + 1, count => first + gaps[..count].sum(gap => Int(gap)))
@@ -50,7 +47,7 @@ fn Calendar.ranges(self, now: Int) -> List<(Int, Int)> {
   ranges
 }
 
-fn Setup.tracker(self, periods: Periods?) -> Tracker<Entity, Machine> {
+fn Setup.tracker(self, periods: Periods?) -> Tracker<Entity, State> {
   Tracker.new(@lifetime.map(limit => Lifetime(limit * 1m)), role_in(_, @roles), periods)
 }
 
@@ -63,16 +60,16 @@ fn reports_of(steps: [Step]) -> List<Report> {
 }
 
 // A report, which takes no time, or a minute. A state of none is unknown.
-data Cell { state: Machine?, at: Int, is_minute: Bool }
+data Cell { state: State?, at: Int, is_minute: Bool }
 
 // A visit or a silence, with each of its minutes, and the states of its entity's earlier runs.
 data Run {
-  state: Machine?,
+  state: State?,
   start: Int,
   minutes: List<Int>,
-  before: Machine?,
+  before: State?,
   is_complete: Bool,
-  earlier: List<Machine>,
+  earlier: List<State>,
 }
 
 fn runs_of(reports: [Report], lifetime: Int?, now: Int) -> List<Run> {
@@ -105,10 +102,10 @@ fn time_in(runs: [Run], first: Int, last: Int) -> Int {
   runs.sum(run => run.minutes.count(at => first <= at <= last))
 }
 
-fn expect_same(summary: Summary<Machine>, runs: [Run], first: Int, last: Int) {
+fn expect_same(summary: Summary<State>, runs: [Run], first: Int, last: Int) {
   expect summary.span == minutes(time_in(runs, first, last))
   expect summary.unknown == minutes(time_in(runs.filter(run => run.state is none), first, last))
-  for state in Machine.all {
+  for state in State.all {
     visits = runs.filter(run => run.state == state)
     begun = visits.filter(run => first <= run.start <= last)
     stays = visits
@@ -129,7 +126,7 @@ fn expect_same(summary: Summary<Machine>, runs: [Run], first: Int, last: Int) {
       longest: minutes(lengths.max() else 0),
     }
 
-    for from in Machine.all {
+    for from in State.all {
       count = begun.count(run => run.before == from)
       expect summary.move_count(from, state) == count
       expect (summary.next_states(from).first_where(next => next.state == state)?.count else 0)
@@ -140,8 +137,8 @@ fn expect_same(summary: Summary<Machine>, runs: [Run], first: Int, last: Int) {
 
 // The states whose roles a period's count depends on. Those are its own, and for each visit that
 // began in it and is down, the ones before that visit, back to the last that wasn't excused.
-fn deciding_states(runs: [Run], first: Int, last: Int, counted: Roles) -> List<Machine> {
-  var states = List<Machine>()
+fn deciding_states(runs: [Run], first: Int, last: Int, counted: Roles) -> List<State> {
+  var states = List<State>()
   for run in runs {
     state = run.state else continue
     began_here = first <= run.start <= last
@@ -156,7 +153,7 @@ fn deciding_states(runs: [Run], first: Int, last: Int, counted: Roles) -> List<M
 }
 
 fn expect_same_counts(
-  summary: Summary<Machine>,
+  summary: Summary<State>,
   runs: [Run],
   first: Int,
   last: Int,
@@ -186,7 +183,7 @@ test "every period agrees with the model" (
   setup: Setup,
   keep: Small,
   steps: List<Step>,
-  change: (Machine, Role),
+  change: (State, Role),
 ) {
   var other_roles = setup.roles
   other_roles[Int(change.0)] = change.1
@@ -205,7 +202,7 @@ test "every period agrees with the model" (
     ranges = setup.calendar.ranges(now)
     for (first, last) in ranges.last_items(keep) {
       own = try tracker.period_summary(report.entity, minute(first), minute(now))
-      var answers: List<(Summary<Machine>, List<Run>)> = [(own, runs[Int(report.entity)])]
+      var answers: List<(Summary<State>, List<Run>)> = [(own, runs[Int(report.entity)])]
       if is_behind {
         expect tracker.period_total(minute(last), minute(now)) fails OutOfOrder { .. }
       } else {
@@ -239,7 +236,7 @@ test "all of an entity's periods pool to the summary that it would have with no 
     plain.report(report.entity, report.state, minute(report.at))
 
     now = report.at + steps[index].wait
-    var pool = Summary<Machine>.new()
+    var pool = Summary<State>.new()
     for (first, _) in setup.calendar.ranges(now) {
       pool.add(try tracker.period_summary(report.entity, minute(first), minute(now)))
     }
@@ -255,7 +252,7 @@ test "a period never changes once its entity has reported later than its end" (
   steps: List<Step>,
 ) {
   var tracker = setup.tracker(setup.calendar.periods(keep))
-  var settled = Map<(Entity, Moment), Summary<Machine>>()
+  var settled = Map<(Entity, Moment), Summary<State>>()
   for index, report in reports_of(steps) {
     tracker.report(report.entity, report.state, minute(report.at))
     timeline = tracker.timelines[report.entity]
@@ -279,7 +276,7 @@ test "with retirements, every period agrees with the model, and they pool to the
   setup: Setup,
   keep: Small,
   steps: List<RetiringStep>,
-  change: (Machine, Role),
+  change: (State, Role),
 ) {
   var other_roles = setup.roles
   other_roles[Int(change.0)] = change.1
@@ -306,12 +303,12 @@ test "with retirements, every period agrees with the model, and they pool to the
     ranges = setup.calendar.ranges(now)
     on_offer = ranges.last_items(keep)
 
-    var pool = Summary<Machine>.new()
+    var pool = Summary<State>.new()
     for (first, last) in on_offer {
       summary = try tracker.period_summary(entity, minute(first), minute(now))
       expect_same(summary, runs, first, last)
       if retired.get(entity) is some(end) and end <= first and summary.states.is_empty() {
-        expect summary == Summary<Machine>.new()
+        expect summary == Summary<State>.new()
       } else {
         for judged in [setup.roles, other_roles] {
           expect_same_counts(summary, runs, first, last, setup.roles, judged)

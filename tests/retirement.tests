@@ -1,26 +1,11 @@
 import timeinstate {
-  Lifetime, NeverReported, NotOnOffer, OutOfOrder, Periods, Reliability, Retired, StateTotals,
-  Summary, Timeline, Tracker,
+  Lifetime, NeverReported, NotOnOffer, OutOfOrder, Reliability, Retired, StateTotals, Summary,
+  Timeline, Tracker,
 }
-import ./helpers { Machine, minute, minutes, one_visit, role_of }
-
-fn hours() -> Periods { Periods.repeating(1h, start: minute(0), keep: 4) }
-fn judged(summary: Summary<Machine>) -> Reliability { Reliability(summary, role_of) }
-
-// Each report is a minute and a state.
-fn retired_timeline(
-  reports: [(Int, Machine)],
-  retired_at: Int,
-  expires_after: Lifetime? = none,
-) -> Timeline<Machine> {
-  var timeline = Timeline.new(reports[0].1, minute(reports[0].0), expires_after, role_of, hours())
-  for (at, state) in reports[1..] { timeline.report(state, minute(at)) }
-  timeline.retire(minute(retired_at))
-  timeline
-}
+import ./helpers { Machine, hours, judged, minute, minutes, one_visit, role_of, timeline_of }
 
 test "retirement stops a timeline's span, and ends its last visit" {
-  press = retired_timeline([(0, :running)], retired_at: 100)
+  press = timeline_of([(0, :running)], periods: hours(), retired_at: 100)
   summary = press.summary(minute(each(100, 500)))
   expect summary.span == minutes(100) and summary.moves.is_empty()
   expect summary.of(:running) == StateTotals { partial: one_visit(100) }
@@ -28,14 +13,14 @@ test "retirement stops a timeline's span, and ends its last visit" {
 }
 
 test "a visit that retirement cuts short stays out of the average" {
-  press = retired_timeline([(0, :running), (70, :broken)], retired_at: 100)
+  press = timeline_of([(0, :running), (70, :broken)], periods: hours(), retired_at: 100)
   summary = each(press.summary(minute(200)), press.period_summary(minute(60), minute(200)))
   expect summary.of(:broken) == StateTotals { partial: one_visit(30) }
   expect summary.of(:broken).mean_visit() is none
 }
 
 test "until its retirement, an entity is asked about and reports as before" {
-  var press = retired_timeline([(0, :running)], retired_at: 100)
+  var press = timeline_of([(0, :running)], periods: hours(), retired_at: 100)
   early = press.summary(minute(40))
   expect early.span == minutes(40) and early.of(:running) == StateTotals { ongoing: one_visit(40) }
 
@@ -50,7 +35,8 @@ test "until its retirement, an entity is asked about and reports as before" {
 }
 
 test "a retirement before the latest report is refused, even if that was a repeat" {
-  var press = retired_timeline([(0, :running), (130, each(:running, :broken))], retired_at: 150)
+  var press =
+    timeline_of([(0, :running), (130, each(:running, :broken))], periods: hours(), retired_at: 150)
   before = press.summary(minute(200))
   refusal = OutOfOrder { at: minute(each(-1, 100, 129)), latest_report: minute(130) }
   expect press.retire(refusal.at) fails refusal
@@ -61,7 +47,7 @@ test "a retirement before the latest report is refused, even if that was a repea
 }
 
 test "a retired entity's periods on offer follow the moment of asking" {
-  press = retired_timeline([(0, :running)], retired_at: 100)
+  press = timeline_of([(0, :running)], periods: hours(), retired_at: 100)
   now = minute(250)
   starts = press.periods_on_offer(now).map(period => period.first_moment())
   expect starts == [60, 120, 180, 240].map(minute)
@@ -80,7 +66,7 @@ test "a period after the retirement is empty, with or without roles" {
 }
 
 test "a failure at the very moment of retirement counts, even on a boundary" {
-  var press = retired_timeline([(0, :running)], retired_at: 120)
+  var press = timeline_of([(0, :running)], periods: hours(), retired_at: 120)
   press.report(:broken, minute(120))
   expect judged(press.summary(minute(200))).failures == 1
 
@@ -115,7 +101,7 @@ test "a retired entity is still listed, with the figures of a lone timeline" {
   summary = try tracker.summary("press", now)
   expect summary.span == minutes(100) and summary.moves.is_empty()
   expect summary.of(:running) == StateTotals { partial: one_visit(100) }
-  expect summary == retired_timeline([(0, :running)], retired_at: 100).summary(now)
+  expect summary == timeline_of([(0, :running)], periods: hours(), retired_at: 100).summary(now)
   expect tracker.timelines.keys() == ["press"] and tracker.retired_at("press") == minute(100)
 }
 

@@ -1,7 +1,7 @@
 // Work that grows much faster than its input takes these tests past a test's limit.
 
 import timeinstate { OutOfOrder, Periods, Reliability, Role, Summary, Timeline, Tracker }
-import ./helpers { minute, minutes }
+import ./helpers { hours, minute, minutes }
 
 test "what comes next can be read for each of 100,000 jobs" {
   jobs = 100_000
@@ -59,11 +59,11 @@ test "every figure can be read, whichever way the input is large" {
   expect pool == total
 }
 
-fn role_in(state: Int, roles: [Role]) -> Role { roles[state] }
+fn role_from_table(state: Int, roles: [Role]) -> Role { roles[state] }
 
 test "a new entity costs no more if the roles are a table of a million states" {
   roles = List.filled_by(1_000_000, role_by_turns)
-  var tracker = Tracker<Int, Int>.new(expires_after: none, role_of: role_in(_, roles))
+  var tracker = Tracker<Int, Int>.new(expires_after: none, role_of: role_from_table(_, roles))
 
   // Each entity is healthy, excused and then down, in three states of its own.
   for state in 0..300_000 { tracker.report(state / 3, state, minute(state)) }
@@ -133,7 +133,7 @@ test "states from before the kept periods don't slow reading them, whatever thei
 test "the latest report is at hand after each report, retirement and removal, in any order" {
   count = 100_000
   step = each(0, 1, 7919, count - 1)
-  var tracker = Tracker<Int, Int>.new(none, periods: Periods.repeating(1h, minute(0), keep: 1))
+  var tracker = Tracker<Int, Int>.new(none, periods: hours(keep: 1))
 
   // A step of 0 makes all the times tie. Any other gives each entity a minute of its own.
   times = List.filled_by(count, entity => minute(entity * step % count))

@@ -8,21 +8,21 @@ const shifts_in_year = 3 * 365
 const hours_in_year = 24 * 365
 
 // `running` names a job.
-type Machine = running(Int) | broken
+type JobState = running(Int) | broken
 
-table role_of(state: Machine) -> Role {
+table job_role(state: JobState) -> Role {
   :running(_) => :healthy
   :broken     => :down
 }
 
 fn hour(n: Int) -> Moment { Moment.epoch() + n * 1h }
 
-fn plant(keep: Int) -> Tracker<Int, Machine> {
-  Tracker.new(expires_after: none, role_of, Periods.repeating(8h, start: hour(0), keep))
+fn plant(keep: Int) -> Tracker<Int, JobState> {
+  Tracker.new(expires_after: none, job_role, Periods.repeating(8h, start: hour(0), keep))
 }
 
 // Each shift's total, asked for as in README.md's report by shift.
-fn report_by_shift(tracker: Tracker<Int, Machine>, now: Moment) -> List<Summary<Machine>> {
+fn report_by_shift(tracker: Tracker<Int, JobState>, now: Moment) -> List<Summary<JobState>> {
   tracker.period_totals(now).map(((_, total)) => total)
 }
 
@@ -40,9 +40,9 @@ test "ten years of shifts can be read if each report names a new job" {
   shifts =
     tracker.periods_on_offer(now).map(shift => tracker.period_total(shift.first_moment(), now))
   expect shifts.size == 10 * shifts_in_year
-  expect shifts.all(shift => Reliability(shift, role_of).failures == 2 * machines)
+  expect shifts.all(shift => Reliability(shift, job_role).failures == 2 * machines)
   expect shifts[0].span == minutes(8 * 60 * machines) and shifts[0].states.size == 6 * machines + 1
-  expect Reliability(shifts[0], role_of).down == minutes(2 * 60 * machines)
+  expect Reliability(shifts[0], job_role).down == minutes(2 * 60 * machines)
 }
 
 test "a year's shifts can be read if a machine comes and goes every two minutes" {
@@ -57,9 +57,9 @@ test "a year's shifts can be read if a machine comes and goes every two minutes"
 
   shifts = report_by_shift(tracker, hour(hours_in_year) - 1s)
   expect shifts.size == shifts_in_year
-  expect shifts.all(shift => Reliability(shift, role_of).failures == 24)
+  expect shifts.all(shift => Reliability(shift, job_role).failures == 24)
   expect shifts[1].span == minutes(240 * 10)
-  expect Reliability(shifts[1], role_of).down == minutes(24 * 9)
+  expect Reliability(shifts[1], job_role).down == minutes(24 * 9)
 }
 
 // The ways in which a machine can be missing from nearly every kept shift.
