@@ -179,50 +179,106 @@ fn expect_same_counts(
     == down.count(run => run.before is some(state) and role_in(state, judged) == :excused)
 }
 
+// All that the model keeps: the reports that were taken, and each retirement's moment.
+data History { setup: Setup, reports: List<Report> = [], retired: Map<Entity, Int> = Map() }
+
+fn History.runs(self, entity: Entity, now: Int) -> List<Run> {
+  own = @reports.filter(report => report.entity == entity)
+  runs_of(own, @setup.lifetime, min(now, @retired.get(entity) else now))
+}
+
+// Checks each period that's on offer, for one entity and in total, and that no older one is.
+fn expect_same_periods(
+  tracker: Tracker<Entity, State>,
+  history: History,
+  entity: Entity,
+  now: Int,
+  keep: Int,
+  other_roles: Roles,
+) {
+  counted = history.setup.roles
+  is_behind = history.reports.any(report => report.at > now)
+  runs = Entity.all.map(member => history.runs(member, now))
+  own_runs = runs[Int(entity)]
+  ranges = history.setup.calendar.ranges(now)
+  on_offer = ranges.last_items(keep)
+
+  var pool = Summary<State>.new()
+  for (first, last) in on_offer {
+    own = tracker.period_summary(entity, minute(first), minute(now))
+      else panic("the entity has reported")
+    pool.add(own)
+    if history.retired.get(entity) is some(end) and end <= first and own.states.is_empty() {
+      expect own == Summary<State>.new()
+    }
+
+    var answers: List<(Summary<State>, List<Run>)> = [(own, own_runs)]
+    if is_behind {
+      expect tracker.period_total(minute(last), minute(now)) fails OutOfOrder { .. }
+    } else {
+      answers.push((tracker.period_total(minute(last), minute(now)), runs[0] + runs[1]))
+    }
+
+    for (summary, covered) in answers {
+      expect_same(summary, covered, first, last)
+      for judged in [counted, other_roles] {
+        expect_same_counts(summary, covered, first, last, counted, judged)
+      }
+    }
+  }
+
+  if on_offer[0].0 <= own_runs[0].start { expect pool == tracker.summary(entity, minute(now)) }
+  if ranges.get(ranges.size - keep - 1) is some((_, last)) {
+    expect tracker.period_summary(entity, minute(last), minute(now)) fails NotOnOffer { .. }
+  }
+}
+
+// A report, and then perhaps its entity's retirement, some time after it. If the report is refused,
+// that corrects an earlier retirement.
+data RetiringStep { step: Step, notice: Delay? }
+
+// The periods are judged with the setup's roles, and again with one state's role changed.
+fn expect_model_holds(setup: Setup, keep: Int, steps: [RetiringStep], change: (State, Role)) {
+  var other_roles = setup.roles
+  other_roles[Int(change.0)] = change.1
+
+  var tracker = setup.tracker(setup.calendar.periods(keep)), history = History { setup }
+  for index, report in reports_of(steps.map(retiring => retiring.step)) {
+    entity = report.entity
+    if history.retired.get(entity) is some(end) and report.at > end {
+      expect tracker.report(entity, report.state, minute(report.at)) fails Retired { .. }
+    } else {
+      tracker.report(entity, report.state, minute(report.at))
+      history.reports.push(report)
+    }
+
+    if steps[index].notice is some(notice) {
+      tracker.retire(entity, minute(report.at + notice))
+      history.retired[entity] = report.at + notice
+    }
+
+    now = report.at + steps[index].step.wait
+    expect_same_periods(tracker, history, entity, now, keep, other_roles)
+  }
+}
+
+// These histories are drawn apart, since a long one would otherwise seldom have no retirement.
 test "every period agrees with the model" (
   setup: Setup,
   keep: Small,
   steps: List<Step>,
   change: (State, Role),
 ) {
-  var other_roles = setup.roles
-  other_roles[Int(change.0)] = change.1
+  expect_model_holds(setup, keep, steps.map(step => RetiringStep { step, notice: none }), change)
+}
 
-  var tracker = setup.tracker(setup.calendar.periods(keep))
-  reports = reports_of(steps)
-  for index, report in reports {
-    tracker.report(report.entity, report.state, minute(report.at))
-    so_far = reports[..index + 1]
-    now = report.at + steps[index].wait
-    is_behind = so_far.any(other => other.at > now)
-    runs = Entity.all.map(entity => {
-      runs_of(so_far.filter(other => other.entity == entity), setup.lifetime, now)
-    })
-
-    ranges = setup.calendar.ranges(now)
-    for (first, last) in ranges.last_items(keep) {
-      own = try tracker.period_summary(report.entity, minute(first), minute(now))
-      var answers: List<(Summary<State>, List<Run>)> = [(own, runs[Int(report.entity)])]
-      if is_behind {
-        expect tracker.period_total(minute(last), minute(now)) fails OutOfOrder { .. }
-      } else {
-        answers.push((tracker.period_total(minute(last), minute(now)), runs[0] + runs[1]))
-      }
-
-      for (summary, covered) in answers {
-        expect_same(summary, covered, first, last)
-        for judged in [setup.roles, other_roles] {
-          expect_same_counts(summary, covered, first, last, setup.roles, judged)
-        }
-      }
-    }
-
-    if ranges.get(ranges.size - keep - 1) is some((_, last)) {
-      expect tracker.period_summary(report.entity, minute(last), minute(now)) fails NotOnOffer {
-        ..,
-      }
-    }
-  }
+test "with retirements, every period agrees with the model" (
+  setup: Setup,
+  keep: Small,
+  steps: List<RetiringStep>,
+  change: (State, Role),
+) {
+  expect_model_holds(setup, keep, steps, change)
 }
 
 test "all of an entity's periods pool to the summary that it would have with no periods" (
@@ -265,60 +321,6 @@ test "a period never changes once its entity has reported later than its end" (
         }
       }
     }
-  }
-}
-
-// A report, and then perhaps its entity's retirement, some time after it. If the report is refused,
-// that corrects an earlier retirement.
-data RetiringStep { step: Step, notice: Delay? }
-
-test "with retirements, every period agrees with the model, and they pool to the whole" (
-  setup: Setup,
-  keep: Small,
-  steps: List<RetiringStep>,
-  change: (State, Role),
-) {
-  var other_roles = setup.roles
-  other_roles[Int(change.0)] = change.1
-
-  var tracker = setup.tracker(setup.calendar.periods(keep))
-  var kept = List<Report>(), retired = Map<Entity, Int>()
-  for index, report in reports_of(steps.map(retiring => retiring.step)) {
-    entity = report.entity
-    if retired.get(entity) is some(end) and report.at > end {
-      expect tracker.report(entity, report.state, minute(report.at)) fails Retired { .. }
-    } else {
-      tracker.report(entity, report.state, minute(report.at))
-      kept.push(report)
-    }
-
-    if steps[index].notice is some(notice) {
-      tracker.retire(entity, minute(report.at + notice))
-      retired[entity] = report.at + notice
-    }
-
-    now = report.at + steps[index].step.wait
-    own = kept.filter(other => other.entity == entity)
-    runs = runs_of(own, setup.lifetime, min(now, retired.get(entity) else now))
-    ranges = setup.calendar.ranges(now)
-    on_offer = ranges.last_items(keep)
-
-    var pool = Summary<State>.new()
-    for (first, last) in on_offer {
-      summary = try tracker.period_summary(entity, minute(first), minute(now))
-      expect_same(summary, runs, first, last)
-      if retired.get(entity) is some(end) and end <= first and summary.states.is_empty() {
-        expect summary == Summary<State>.new()
-      } else {
-        for judged in [setup.roles, other_roles] {
-          expect_same_counts(summary, runs, first, last, setup.roles, judged)
-        }
-      }
-
-      pool.add(summary)
-    }
-
-    if on_offer[0].0 <= own[0].at { expect pool == tracker.summary(entity, minute(now)) }
   }
 }
 
