@@ -1,6 +1,6 @@
 // When a period has a count of failures under other roles, and that the count is then right.
 
-import timeinstate { Periods, Reliability, Role, Summary, Timeline }
+import timeinstate { Periods, Reliability, Role, Summary, Timeline, Tracker }
 import ./helpers { Machine, Roles, State, hours, minute, role_in, role_of, timeline_of }
 
 // The count if one state is given another role.
@@ -27,6 +27,23 @@ test "a count doesn't depend on the states before those" {
   period = press.period_summary(minute(60), minute(90))
   expect failures_if(period, :service, :down) == 1 and failures_if(period, :jammed, :healthy) == 1
   expect failures_if(period, :running, :down) is none
+}
+
+test "a period keeps its count under roles that take away the overall one" {
+  var tracker = Tracker<Text, Machine>.new(expires_after: none, role_of, hours())
+  reports: List<(Int, Machine)> = [(0, :jammed), (50, :service), (70, :running), (90, :broken)]
+  for (at, state) in reports { tracker.report("press", state, minute(at)) }
+
+  now = minute(100)
+  summaries = [
+    try tracker.period_summary("press", minute(0), now),
+    try tracker.period_summary("press", minute(60), now),
+    try tracker.summary("press", now),
+  ]
+
+  expect summaries.map(summary => Reliability(summary, role_of).failures)
+    == [some(0), some(1), some(1)]
+  expect summaries.map(summary => failures_if(summary, :jammed, :healthy)) == [none, some(1), none]
 }
 
 // The failures that the reports from `first` on show, by the definition in README.md.

@@ -194,6 +194,18 @@ test "a period's total pools the entities, apart from those that were removed" {
   expect judged(remaining).failures == 0
 }
 
+test "a period's total lists the states in the order of the entities, and not of time" {
+  var tracker = Tracker<Text, Machine>.new(expires_after: none, role_of, hours())
+  tracker.report("lathe", :service, minute(70))
+  tracker.report("press", :running, minute(0))
+
+  now = minute(100)
+  total = each(tracker.period_total(minute(60), now), (try tracker.period_totals(now).last()).1)
+  expect total.span == minutes(70) and total.states.keys() == [:service, :running]
+  expect total.states.values().map(totals => totals.time()) == [30, 40].map(minutes)
+  expect total.states.values().map(totals => totals.visit_count()) == [1, 0]
+}
+
 test "an entity that's ahead blocks a period's total, but not another entity's figures" {
   tracker = workshop(role_of)
   expect tracker.period_total(minute(60), minute(100)) fails OutOfOrder { .. }
@@ -254,4 +266,15 @@ test "the last period of a list never ends, and takes all later time" {
   last = press.period_summary(minute(each(120, 550)), now)
   expect_minutes(last, running: 430, broken: 50)
   expect judged(last).failures == 1
+}
+
+test "an empty list of boundaries makes one period, whose total is the overall one" {
+  var tracker = Tracker<Text, Machine>.new(expires_after: none, role_of, Periods.between([], 4))
+  tracker.report("press", :running, minute(-30))
+  tracker.report("press", :broken, minute(500))
+
+  total = tracker.total(minute(600))
+  expect tracker.period_totals(minute(600)).list() == [(Period { start: none, end: none }, total)]
+  expect_minutes(total, running: 530, broken: 100)
+  expect judged(total).failures == 1
 }

@@ -1,5 +1,5 @@
 import timeinstate { StateTotals, Summary, Visits }
-import ./helpers { Machine, minute, minutes, timeline_of }
+import ./helpers { Machine, judged, minute, minutes, timeline_of }
 
 // Each machine has a partial, a complete and an ongoing visit to `running`.
 fn press() -> Summary<Machine> {
@@ -44,4 +44,14 @@ test "a pool lists its states, and next states that tie, in the order that it me
 test "pools are equal if they have the same figures, whatever order they were added in" {
   expect pool([press(), lathe()]) == pool([lathe(), press()])
   expect pool([press(), lathe()]) != pool([press(), press()])
+}
+
+test "timelines with different lifetimes can be pooled" {
+  reports: List<(Int, Machine)> = [(0, :running), (30, :broken)]
+  expiring = timeline_of(reports, expires_after: 10m).summary(minute(40))
+  pooled = pool([expiring, timeline_of(reports).summary(minute(40))])
+  expect pooled.span == minutes(80) and pooled.unknown == minutes(20)
+  expect pooled.of(:running).time() == minutes(40) and pooled.of(:broken).time() == minutes(20)
+  expect pooled.moves.values() == [1]
+  expect judged(pooled).failures == 2 and judged(pooled).found_down == 1
 }

@@ -163,6 +163,45 @@ test "retiring again corrects the moment, to a later one or an earlier one" {
   expect tracker.retired_at("press") == minute(30) and tracker.total(now).span == minutes(30)
 }
 
+test "a silence lasts until the retirement, and can fill a period" {
+  var tracker = workshop(expires_after: 30m)
+  tracker.report("press", :running, minute(0))
+  tracker.retire("press", minute(100))
+
+  summary = try tracker.summary("press", minute(200))
+  expect summary.span == minutes(100) and summary.unknown == minutes(70)
+  expect summary.of(:running).time() == minutes(30)
+
+  silent = try tracker.period_summary("press", minute(60), minute(200))
+  expect silent.span == minutes(40) and silent.unknown == minutes(40) and silent.states.is_empty()
+  expect judged(silent).availability() is none and judged(silent).failures == 0
+}
+
+test "once a retirement is moved later, a refused report only counts if it's given again first" {
+  var tracker = with_sold_press()
+  expect tracker.report("press", :broken, minute(120)) fails Retired { .. }
+  tracker.retire("press", minute(160))
+
+  var reordered = copy tracker
+  tracker.report("press", :broken, minute(120))
+  tracker.report("press", :running, minute(150))
+  reordered.report("press", :running, minute(150))
+  refusal = OutOfOrder { at: minute(120), latest_report: minute(150) }
+  expect reordered.report("press", :broken, minute(120)) fails OutOfOrder(refusal)
+
+  now = minute(200)
+  expect judged(try tracker.summary("press", now))
+    == Reliability { healthy: minutes(130), down: minutes(30), failures: 1 }
+
+  period = try tracker.period_summary("press", minute(120), now)
+  expect period.span == minutes(40)
+  expect judged(period) == Reliability { healthy: minutes(10), down: minutes(30), failures: 1 }
+
+  unbroken = try reordered.summary("press", now)
+  expect unbroken.of(:running) == StateTotals { partial: one_visit(160) }
+  expect judged(unbroken).failures == 0
+}
+
 test "removing an entity forgets its retirement" {
   var tracker = with_sold_press()
   expect tracker.remove("press")?.retired_at == minute(100)
