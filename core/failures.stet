@@ -40,33 +40,37 @@ internal fn FailureCounter.report(edit self, state: State) -> ignorable Bool {
   @count > before
 }
 
-// The count so far. `states` has to have each state that the count depends on.
-internal fn FailureCounter.total(self, states: [State]) -> FailureCount<State> {
-  claim result.count == @count
-  claim every state: State {
-    result.roles.get(state) == if states.has(state) { some(@roles.role_of(state)) } else { none }
-  }
-
-  FailureCount { count: @count, roles: Map.of(states, state => (state, @roles.role_of(state))) }
-}
-
 // A number of failures, and the role that it was counted with for each state that it depends on.
-internal data FailureCount<State: Key + Copy + Owned> {
+internal data CountWithRoles<State: Key + Copy + Owned> {
   count: Int = 0,
   roles: Map<State, Role> = Map(),
 }
 
+// `states` has to have each state that the count depends on.
+internal fn CountWithRoles.new(
+  count: Int,
+  states: [State],
+  roles: Roles<State>,
+) -> CountWithRoles<State> {
+  claim result.count == count
+  claim every state: State {
+    result.roles.get(state) == if states.has(state) { some(roles.role_of(state)) } else { none }
+  }
+
+  CountWithRoles { count, roles: Map.of(states, state => (state, roles.role_of(state))) }
+}
+
 // The count, unless these roles differ from those that it was counted with.
-internal fn FailureCount.under(self, role_of: pure fn(State) -> Role) -> Int? {
+internal fn CountWithRoles.under(self, role_of: pure fn(State) -> Role) -> Int? {
   if @roles.all((state, role) => role_of(state) == role) { @count } else { none }
 }
 
 // Whether no state has one role here and another there.
-internal fn FailureCount.agrees_with(self, other: FailureCount<State>) -> Bool {
+internal fn CountWithRoles.agrees_with(self, other: CountWithRoles<State>) -> Bool {
   other.roles.all((state, role) => (@roles.get(state) else role) == role)
 }
 
-internal fn FailureCount.add(edit self, other: FailureCount<State>) {
+internal fn CountWithRoles.add(edit self, other: CountWithRoles<State>) {
   proved require @agrees_with(other)
 
   claim @count == old @count + other.count

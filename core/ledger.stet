@@ -5,7 +5,7 @@
 // takes no longer for crossing more boundaries.
 
 import ./elapsed { Elapsed }
-import ./failures { Role }
+import ./failures { Role, Roles }
 import ./figures { Figures }
 import ./periods { Period, Periods }
 import ./stay { Stay }
@@ -192,9 +192,15 @@ fn Ledger.turn_page(edit self, state: State, stay: Stay) {
   }
 }
 
-// Sums up a period that's on offer, apart from its failures. `state` and `stay` are the latest
-// visit.
-internal fn Ledger.summary(self, during: Moment, state: State, stay: Stay) -> Summary<State> {
+// Sums up a period that's on offer. `state` and `stay` are the latest visit, and `roles` are those
+// that the failures were counted with, if any were given.
+internal fn Ledger.summary(
+  self,
+  during: Moment,
+  state: State,
+  stay: Stay,
+  roles: Frozen<Roles<State>>?,
+) -> Summary<State> {
   proved require stay.since == @latest_start, @periods.is_on_offer(during, stay.until)
 
   claim result.span == Elapsed.from(@periods.holding(during).overlap(@first_start, stay.until))
@@ -206,7 +212,7 @@ internal fn Ledger.summary(self, during: Moment, state: State, stay: Stay) -> Su
   number = @periods.number_of(during)
   period = @periods.holding(during)
   index = @closed_before(number)
-  var summary = Summary<State>.new()
+  var summary = Summary<State>.uncounted()
   if @closed.get(index - 1) is some(earlier) {
     summary.add_part(earlier.state, earlier.stay, period)
   }
@@ -218,6 +224,10 @@ internal fn Ledger.summary(self, during: Moment, state: State, stay: Stay) -> Su
 
   if @open.number == number { summary.add_tally(@open.tally) }
   summary.add_part(state, stay, period)
+  if roles is some(given) {
+    summary.count_failures(@failures(during), given.value, @lead_up_to(during))
+  }
+
   summary
 }
 
@@ -225,9 +235,7 @@ internal fn Ledger.summary(self, during: Moment, state: State, stay: Stay) -> Su
 internal fn Ledger.failures(self, during: Moment) -> Int { @page_of(during)?.failures else 0 }
 
 // The states whose roles that count depends on, besides the period's own.
-internal fn Ledger.lead_up_to(self, during: Moment) -> List<State> {
-  @page_of(during)?.lead_up else []
-}
+fn Ledger.lead_up_to(self, during: Moment) -> List<State> { @page_of(during)?.lead_up else [] }
 
 // A period's page, if a visit began in it.
 fn Ledger.page_of(self, during: Moment) -> read Page<State>? {

@@ -2,7 +2,7 @@
 // periods.
 
 import ./elapsed { Elapsed }
-import ./failures { FailureCount, FailureCounter, Role }
+import ./failures { CountWithRoles, Role, Roles }
 import ./figures { Figures }
 import ./periods { Period }
 import ./stay { Stay }
@@ -29,7 +29,7 @@ pub type Summary<State: Key + Copy + Owned> {
   exits: Map<State, Set<State>>,
 
   // This is none if an entity was given no roles, or if two were given different ones for a state.
-  internal readonly failures: FailureCount<State>?,
+  internal readonly failures: CountWithRoles<State>?,
 }
   // No time is lost, and none is counted twice.
   claim total_time(@states.values()) + i128(@unknown) == i128(@span)
@@ -59,16 +59,18 @@ pub data NextState<State: Key + Copy + Owned> { state: State, count: Int, share:
 pub fn Summary.new() -> Summary<State> {
   claim every move: (State, State) { result.figures(move) == Figures {} }
 
-  Summary {
-    span: 0,
-    unknown: 0,
-    states: Map(),
-    moves: Map(),
-    exits: Map(),
-    failures: FailureCount {},
-  }
+  Summary { ..Summary<State>.uncounted(), failures: CountWithRoles {} }
 }
 
+// An empty summary, to build up one entity's. It has no count of failures until `count_failures`
+// gives it one.
+internal fn Summary.uncounted() -> Summary<State> {
+  claim every move: (State, State) { result.figures(move) == Figures {} }
+
+  Summary { span: 0, unknown: 0, states: Map(), moves: Map(), exits: Map(), failures: none }
+}
+
+// A tally says nothing of failures, so this has no count of them either.
 internal fn Summary.from_tally(tally: Tally<State>) -> Summary<State> {
   claim result.span == tally.span and result.unknown == tally.unknown
   claim identical(result.moves, tally.moves)
@@ -95,7 +97,7 @@ internal fn Summary.from_tally(tally: Tally<State>) -> Summary<State> {
     states,
     moves: tally.moves,
     exits: tally.exits(),
-    failures: FailureCount {},
+    failures: none,
   }
 }
 
@@ -208,8 +210,17 @@ internal fn Summary.failures_under(self, role_of: pure fn(State) -> Role) -> Int
   (try @failures).under(role_of)
 }
 
-internal fn Summary.set_failures(edit self, take failures: FailureCount<State>?) {
-  @failures = failures
+// Gives a finished summary its count of failures, which depends on the roles of its own states and
+// of any earlier ones in `lead_up`.
+internal fn Summary.count_failures(
+  edit self,
+  count: Int,
+  roles: Roles<State>,
+  lead_up: [State] = [],
+) {
+  var states = @states.keys()
+  states.extend(lead_up)
+  @failures = CountWithRoles.new(count, states, roles)
 }
 
 internal fn Summary.add_visit(edit self, state: State, kind: VisitKind, length: Elapsed) {

@@ -252,7 +252,7 @@ pub fn Timeline.summary(self, at: Moment) -> Summary<State> fails OutOfOrder {
   var summary = Summary.from_tally(@past)
   summary.add_visit(@visit.state, stay.kind, stay.length())
   summary.add_unknown(stay.silence())
-  summary.set_failures(@counter?.total(summary.states.keys()))
+  if @counter is some(counter) { summary.count_failures(counter.count, counter.roles.value) }
   summary
 }
 
@@ -300,14 +300,7 @@ pub fn Timeline.period_summary(self, during: Moment, at: Moment) -> Summary<Stat
 
   period = ledger.periods.holding(during)
   if @is_yet_to_report(period) or @is_gone_before(period) { return Summary.new() }
-  var summary = ledger.summary(during, @visit.state, @observed_stay(at))
-
-  // Whether a report is a failure can depend on some from before the period. So the count comes
-  // with the roles of those states too, and not just of the period's own.
-  count = ledger.failures(during)
-  states = summary.states.keys() + ledger.lead_up_to(during)
-  summary.set_failures(@counter.map(counter => FailureCounter { ..counter, count }.total(states)))
-  summary
+  ledger.summary(during, @visit.state, @observed_stay(at), @counter?.roles)
 }
 
 // The latest visit, as it stands at `at` if there's no other report.
