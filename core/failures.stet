@@ -25,19 +25,15 @@ internal data FailureCounter<State: Key + Copy + Owned> {
   was_healthy: Bool = false,
 }
 
-// Returns whether the report showed a failure.
-internal fn FailureCounter.report(edit self, state: State) -> ignorable Bool {
-  before = @count
-  match @roles.role_of(state) {
-    :healthy => @was_healthy = true
-    :excused => {}
-    :down => {
-      if @was_healthy { @count += 1 }
-      @was_healthy = false
-    }
-  }
+// The role of a reported state, and whether that report showed a failure.
+internal data Verdict { role: Role, is_failure: Bool }
 
-  @count > before
+internal fn FailureCounter.report(edit self, state: State) -> ignorable Verdict {
+  role = @roles.role_of(state)
+  is_failure = role == :down and @was_healthy
+  if is_failure { @count += 1 }
+  if role != :excused { @was_healthy = role == :healthy }
+  Verdict { role, is_failure }
 }
 
 // A number of failures, and the role that it was counted with for each state that it depends on.

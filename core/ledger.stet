@@ -5,16 +5,16 @@
 // takes no longer for crossing more boundaries.
 
 import ./elapsed { Elapsed }
-import ./failures { Role, Roles }
+import ./failures { Roles, Verdict }
 import ./figures { Figures }
 import ./periods { Period, Periods }
 import ./stay { Stay }
 import ./summary { Summary }
 import ./tally { Tally }
 
-// What was shown by a report that ended one visit and began another. `role` is that of the reported
-// state, if roles were given.
-internal data Change { ended: Stay, is_move: Bool, is_failure: Bool, role: Role? }
+// What was shown by a report that ended one visit and began another. There's only a verdict if
+// roles were given.
+internal data Change { ended: Stay, is_move: Bool, verdict: Verdict? }
 
 // What happened from the start of a period's first visit to the start of its last.
 internal data Page<State: Key + Copy + Owned> {
@@ -23,11 +23,10 @@ internal data Page<State: Key + Copy + Owned> {
   tally: Tally<State> = Tally.new(),
   failures: Int = 0,
 
-  // The states that led up to the first visit here that wasn't excused, if that was down, back to
-  // the last that wasn't excused. They settle whether it was a failure, and no other state from
-  // before the period can matter. This is none until there's been such a visit, except on the first
-  // page, which has nothing before it.
-  lead_up: List<State>? = none,
+  // If this page's first unexcused visit was down, the states before it, back to the last that
+  // wasn't excused. They settle whether it was a failure, and no other state from an earlier period
+  // can matter. It's left empty when there's no earlier period for it to name a state from.
+  lead_up: List<State> = [],
 }
 
 // A page, with the last visit that began in its period. Neither will change again.
@@ -45,8 +44,12 @@ internal type Ledger<State: Key + Copy + Owned> {
   open_period: Period,
 
   // If the latest visit is excused, the states before it, back to the last that wasn't. They may be
-  // from pages that have been dropped.
-  lead_up: Set<State>,
+  // from pages that have been dropped, and may yet become a page's `lead_up`.
+  pending_states: Set<State>,
+
+  // Whether a page has been turned since the last unexcused visit began. If so, the next one that's
+  // down is judged by states from before its own period.
+  looks_to_earlier_page: Bool,
 
   // When the entity's first visit began, and its latest.
   internal readonly first_start: ProofOnly<Moment>,
@@ -84,9 +87,10 @@ internal fn Ledger.new(periods: Periods, first_report: Moment) -> Ledger<State> 
   Ledger {
     periods,
     closed: Deque(),
-    open: Page { number: periods.number_of(first_report), start, lead_up: List<State>() },
+    open: Page { number: periods.number_of(first_report), start },
     open_period: periods.holding(first_report),
-    lead_up: Set(),
+    pending_states: Set(),
+    looks_to_earlier_page: false,
     first_start: start,
     latest_start: start,
   }
@@ -117,7 +121,8 @@ internal fn Ledger.record(edit self, from: State, to: State, change: Change) {
 
   claim every during: Moment {
     if @periods.is_on_offer(during, change.ended.until) {
-      is_counted = change.is_failure and @periods.holding(during).has(change.ended.until)
+      is_counted =
+        change.verdict?.is_failure == true and @periods.holding(during).has(change.ended.until)
       @failures(during) == (old self).failures(during) + Int(is_counted)
     }
   }
@@ -129,22 +134,23 @@ internal fn Ledger.record(edit self, from: State, to: State, change: Change) {
   }
 
   if change.is_move { @open.tally.add_move(from, to) }
-  if change.is_failure { @open.failures += 1 }
-  if change.role is some(role) { @follow_lead_up(from, role) }
+  if change.verdict is some(verdict) { @record_verdict(from, verdict) }
 }
 
-// Notes that a visit with this role began on the open page, after one to `previous`.
-fn Ledger.follow_lead_up(edit self, previous: State, role: Role) {
-  if role == :excused {
-    @lead_up.add(previous)
+// Notes the verdict on a visit that began on the open page, after one to `previous`.
+fn Ledger.record_verdict(edit self, previous: State, verdict: Verdict) {
+  if verdict.is_failure { @open.failures += 1 }
+  if verdict.role == :excused {
+    @pending_states.add(previous)
     return
   }
 
-  if @open.lead_up is none {
-    @open.lead_up = if role == :down { @lead_up.keys() + [previous] } else { List<State>() }
+  if verdict.role == :down and @looks_to_earlier_page {
+    @open.lead_up = @pending_states.keys() + [previous]
   }
 
-  @lead_up.clear()
+  @pending_states.clear()
+  @looks_to_earlier_page = false
 }
 
 fn Ledger.extend_page(edit self, state: State, stay: Stay) {
@@ -176,6 +182,7 @@ fn Ledger.turn_page(edit self, state: State, stay: Stay) {
   if @closed.size == @periods.keep { @closed.pop_front() }
   @closed.push_back(Box.of(ClosedPage { page, state, stay }))
   @open_period = @periods.holding(stay.until)
+  @looks_to_earlier_page = true
   @latest_start = proof_only(stay.until)
 
   spec dropped = Int(old @closed.size == @periods.keep)

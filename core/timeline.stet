@@ -1,7 +1,9 @@
 // Follows one entity from report to report. It keeps totals, and not the reports themselves.
 
 import ./elapsed { Elapsed }
-import ./failures { FailureCounter, Role, Roles, failures_in, last_unexcused_role, share_roles }
+import ./failures {
+  FailureCounter, Role, Roles, Verdict, failures_in, last_unexcused_role, share_roles,
+}
 import ./figures { Figures }
 import ./ledger { Change, Ledger }
 import ./periods { NotOnOffer, Period, Periods }
@@ -159,7 +161,7 @@ pub fn Timeline.report(edit self, state: State, at: Moment) fails OutOfOrder | R
   @check_order(at)
   if @retired_at is some(retired_at) and at > retired_at { fail Retired { at, retired_at } }
 
-  is_failure = if edit @counter is some(counter) { counter.report(state) } else { false }
+  verdict: Verdict? = if edit @counter is some(counter) { counter.report(state) } else { none }
   var stay = @stay_until(at)
   is_in_time = stay.kind == :ongoing
   if not is_in_time or state != @visit.state {
@@ -168,9 +170,7 @@ pub fn Timeline.report(edit self, state: State, at: Moment) fails OutOfOrder | R
     if is_in_time { @past.add_move(@visit.state, state) }
 
     if edit @ledger is some(ledger) {
-      role = @counter?.roles.role_of(state)
-      change = Change { ended: stay, is_move: is_in_time, is_failure, role }
-      ledger.record(@visit.state, state, change)
+      ledger.record(@visit.state, state, Change { ended: stay, is_move: is_in_time, verdict })
     }
 
     @visit = Visit { state, since: at, start_was_seen: is_in_time }
