@@ -7,6 +7,7 @@
 import ./elapsed { Elapsed }
 import ./failures { Roles, Verdict }
 import ./figures { Figures }
+import ./moves { Moves, were_all_seen }
 import ./periods { Period, Periods }
 import ./stay { Stay }
 import ./summary { Summary }
@@ -17,10 +18,13 @@ import ./tally { Tally }
 internal data Change { ended: Stay, is_move: Bool, verdict: Verdict? }
 
 // What happened from the start of a period's first visit to the start of its last.
-internal data Page<State: Key + Copy + Owned> {
+type Page<State: Key + Copy + Owned> {
   number: Int,
   start: ProofOnly<Moment>,
   tally: Tally<State> = Tally.new(),
+
+  // These are only ever pooled into a summary, so they need no exits.
+  moves: Moves<State> = Map(),
   failures: Int = 0,
 
   // If this page's first unexcused visit was down, the states before it, back to the last that
@@ -28,6 +32,7 @@ internal data Page<State: Key + Copy + Owned> {
   // can matter. It's left empty when there's no earlier period for it to name a state from.
   lead_up: List<State> = [],
 }
+  claim were_all_seen(@moves)
 
 // A page, with the last visit that began in its period. Neither will change again.
 data ClosedPage<State: Key + Copy + Owned> { page: Page<State>, state: State, stay: Stay }
@@ -133,7 +138,7 @@ internal fn Ledger.record(edit self, from: State, to: State, change: Change) {
     @turn_page(from, change.ended)
   }
 
-  if change.is_move { @open.tally.add_move(from, to) }
+  if change.is_move { @open.count_move(from, to) }
   if change.verdict is some(verdict) { @record_verdict(from, verdict) }
 }
 
@@ -178,7 +183,7 @@ fn Ledger.turn_page(edit self, state: State, stay: Stay) {
 
   next = Page<State> { number: @periods.number_of(stay.until), start: proof_only(stay.until) }
   var page = replace(edit @open, next)
-  page.tally.pack()
+  page.pack()
   if @closed.size == @periods.keep { @closed.pop_front() }
   @closed.push_back(Box.of(ClosedPage { page, state, stay }))
   @open_period = @periods.holding(stay.until)
@@ -225,11 +230,11 @@ internal fn Ledger.summary(
   }
 
   if @closed.get(index) is some(own) and own.page.number == number {
-    summary.add_tally(own.page.tally)
+    own.page.add_to(edit summary)
     summary.add_part(own.state, own.stay, period)
   }
 
-  if @open.number == number { summary.add_tally(@open.tally) }
+  if @open.number == number { @open.add_to(edit summary) }
   summary.add_part(state, stay, period)
   if roles is some(given) {
     summary.count_failures(@failures(during), given.value, @lead_up_to(during))
@@ -260,6 +265,31 @@ fn Ledger.closed_before(self, number: Int) -> Int {
   @closed.size.partition_point(index => @closed[index].page.number < number)
 }
 
+fn Page.count_move(edit self, from: State, to: State) {
+  claim every move: (State, State) {
+    @figures(move) == (old self).figures(move).plus(Figures { move_count: Int(move == (from, to)) })
+  }
+
+  @moves.increment((from, to))
+}
+
+// Frees all that it can, for a page that has stopped growing.
+fn Page.pack(edit self) {
+  claim every move: (State, State) { @figures(move) == (old self).figures(move) }
+
+  @tally.pack()
+  @moves.shrink_to_fit()
+}
+
+fn Page.add_to(self, edit summary: Summary<State>) {
+  summary.add_tally(@tally)
+  summary.add_moves(@moves)
+}
+
+spec fn Page.figures(self, move: (State, State)) -> Figures {
+  Figures { ..@tally.figures(move.0), move_count: @moves.get(move) else 0 }
+}
+
 // What the pages hold for a period, which is everything but the latest visit.
 internal spec fn Ledger.figures(self, during: Moment, move: (State, State)) -> Figures {
   number = @periods.number_of(during)
@@ -271,10 +301,10 @@ internal spec fn Ledger.figures(self, during: Moment, move: (State, State)) -> F
     Figures {}
   }
 
-  if @open.number == number { return carried.plus(@open.tally.figures(move)) }
+  if @open.number == number { return carried.plus(@open.figures(move)) }
   if @closed.get(index) is some(own) and own.page.number == number {
     last = Figures.of_stay(own.stay, period, move.0 == own.state)
-    return carried.plus(own.page.tally.figures(move)).plus(last)
+    return carried.plus(own.page.figures(move)).plus(last)
   }
 
   carried

@@ -4,6 +4,7 @@
 import ./elapsed { Elapsed }
 import ./failures { CountWithRoles, Role, Roles }
 import ./figures { Figures }
+import ./moves { Exits, Moves, are_in_step, pool_moves, were_all_seen }
 import ./periods { Period }
 import ./stay { Stay }
 import ./tally { Tally }
@@ -24,9 +25,7 @@ pub type Summary<State: Key + Copy + Owned> {
   // How often each move was seen, by `(from, to)`. A change across a silence isn't a move, since
   // anything may have come between.
   pub readonly moves: Map<(State, State), Int>,
-
-  // The states that followed each one, so that `next_states` needn't look through every move.
-  exits: Map<State, Set<State>>,
+  exits: Exits<State>,
 
   // This is none if an entity was given no roles, or if two were given different ones for a state.
   internal readonly failures: CountWithRoles<State>?,
@@ -37,17 +36,12 @@ pub type Summary<State: Key + Copy + Owned> {
   // Nothing is negative, so the sum can't balance by one mistake making up for another.
   claim @unknown >= 0
   claim every _, totals in @states { totals.is_possible() }
-  claim every _, count in @moves { count > 0 }
 
   // A state is only listed if it was visited.
   claim every _, totals in @states { totals.has_visits() }
 
-  // The exits list each move, and nothing else.
-  claim every from: State {
-    every to: State {
-      (@exits.get(from) is some(next) and next.has(to)) == @moves.has((from, to))
-    }
-  }
+  // Each move that's listed was seen, and `next_states` can find it.
+  claim are_in_step(@moves, @exits)
 
 // The exits follow from the moves, so they never make two summaries differ.
 Summary is Equal
@@ -71,9 +65,15 @@ internal fn Summary.uncounted() -> Summary<State> {
 }
 
 // A tally says nothing of failures, so this has no count of them either.
-internal fn Summary.from_tally(tally: Tally<State>) -> Summary<State> {
+internal fn Summary.from_tally(
+  tally: Tally<State>,
+  moves: Moves<State>,
+  exits: Exits<State>,
+) -> Summary<State> {
+  proved require are_in_step(moves, exits)
+
   claim result.span == tally.span and result.unknown == tally.unknown
-  claim identical(result.moves, tally.moves)
+  claim identical(result.moves, moves)
   claim every state: State {
     result.of(state) == tally.of(state) and result.states.has(state) == tally.states.has(state)
   }
@@ -91,14 +91,7 @@ internal fn Summary.from_tally(tally: Tally<State>) -> Summary<State> {
     states[tally.states.key_at(index)] = tally.states.value_at(index).totals()
   }
 
-  Summary {
-    span: tally.span,
-    unknown: tally.unknown,
-    states,
-    moves: tally.moves,
-    exits: tally.exits(),
-    failures: none,
-  }
+  Summary { span: tally.span, unknown: tally.unknown, states, moves, exits, failures: none }
 }
 
 // The totals are all zero for a state that was never reported.
@@ -184,15 +177,7 @@ pub fn Summary.add(edit self, other: Summary<State>) {
 
   @unknown += other.unknown
   @span += other.span
-
-  for (from, to), count in other.moves {
-    invariant every pair: (State, State) {
-      added = if _rest.has(pair) { 0 } else { other.moves.get(pair) else 0 }
-      (@moves.get(pair) else 0) == (old @moves.get(pair) else 0) + added
-    }
-
-    @add_moves(from, to, count)
-  }
+  pool_moves(edit @moves, edit @exits, other.moves)
 
   if edit @failures is some(ours) and other.failures is some(theirs) and ours.agrees_with(theirs) {
     ours.add(theirs)
@@ -256,10 +241,37 @@ internal fn Summary.add_part(edit self, state: State, stay: Stay, period: Period
 internal fn Summary.add_tally(edit self, tally: Tally<State>) {
   claim @span == old @span + tally.span
   claim every move: (State, State) {
-    @figures(move) == (old self).figures(move).plus(tally.figures(move))
+    @figures(move) == (old self).figures(move).plus(tally.figures(move.0))
   }
 
-  @add(Summary.from_tally(tally))
+  for index in 0..tally.states.size {
+    invariant total_time(@states.values())
+      == total_time(old @states.values())
+        + tally.states.values()[..index].sum(visits => visits.totals().exact_time())
+    invariant every state: State {
+      is_done = tally.states.position(state) is some(position) and position < index
+      now = @states.get(state) else StateTotals {}
+      before = (old self).of(state)
+      if is_done { now.is_pool_of(before, tally.of(state)) } else { now == before }
+    }
+
+    totals = tally.states.value_at(index).totals()
+    @states.get_or_insert(tally.states.key_at(index), StateTotals {}).add(totals)
+  }
+
+  @unknown += tally.unknown
+  @span += tally.span
+}
+
+internal fn Summary.add_moves(edit self, moves: Moves<State>) {
+  proved require were_all_seen(moves)
+
+  claim @span == old @span
+  claim every move: (State, State) {
+    @figures(move) == (old self).figures(move).plus(Figures { move_count: moves.get(move) else 0 })
+  }
+
+  pool_moves(edit @moves, edit @exits, moves)
 }
 
 internal fn Summary.add_unknown(edit self, length: Elapsed) {
@@ -267,20 +279,6 @@ internal fn Summary.add_unknown(edit self, length: Elapsed) {
 
   @unknown += length
   @span += length
-}
-
-fn Summary.add_moves(edit self, from: State, to: State, count: Int) {
-  proved require count > 0
-
-  claim identical(@states, old @states) and @unknown == old @unknown and @span == old @span
-  claim every move: (State, State) {
-    added = if move == (from, to) { count } else { 0 }
-    (@moves.get(move) else 0) == (old @moves.get(move) else 0) + added
-  }
-
-  edit seen = @moves.get_or_insert((from, to), 0)
-  if seen == 0 { @exits.get_or_insert(from, Set()).add(to) }
-  seen += count
 }
 
 // The figures of a move, and of the state that it's from.

@@ -6,6 +6,7 @@ import ./failures {
 }
 import ./figures { Figures }
 import ./ledger { Change, Ledger }
+import ./moves { Exits, Moves, add_move, are_in_step }
 import ./periods { NotOnOffer, Period, Periods }
 import ./stay { Stay }
 import ./summary { Summary }
@@ -41,8 +42,12 @@ pub type Timeline<State: Key + Copy + Owned> {
   // Where the observed span stops, which may be still to come. It's none until `retire` is called.
   pub readonly retired_at: Moment?,
 
-  // All that happened before that visit, apart from the failures.
+  // The visits and silences before the latest visit.
   past: Tally<State>,
+
+  // The exits could be worked out for each summary, but copying them is faster.
+  moves: Moves<State>,
+  exits: Exits<State>,
 
   // This is none if no roles were given.
   internal readonly counter: FailureCounter<State>?,
@@ -53,6 +58,7 @@ pub type Timeline<State: Key + Copy + Owned> {
   claim @first_report <= @visit.since <= @latest_report
   claim not @is_retired_before(@latest_report)
   claim @past.span == Elapsed.from(@visit.since - @first_report)
+  claim are_in_step(@moves, @exits)
   claim if @ledger is some(ledger) {
     ledger.first_start == @first_report and ledger.latest_start == @visit.since
   }
@@ -72,7 +78,7 @@ pub fn Timeline.new(
   claim result.expires_after == expires_after and result.retired_at is none
   claim identical(result.chosen_periods(), periods)
   claim result.visit == Visit { state, since: at, start_was_seen: false }
-  claim result.past.states.is_empty() and result.past.moves.is_empty()
+  claim result.past.states.is_empty() and result.moves.is_empty()
 
   Timeline.with_shared_roles(state, at, expires_after, share_roles(role_of), periods)
 }
@@ -95,6 +101,8 @@ internal fn Timeline.with_shared_roles(
     visit: Visit { state, since: at, start_was_seen: false },
     retired_at: none,
     past: Tally.new(),
+    moves: Map(),
+    exits: Map(),
     counter,
     ledger: periods.map(chosen => Box.of(Ledger<State>.new(chosen, at))),
   }
@@ -122,7 +130,7 @@ pub fn Timeline.report(edit self, state: State, at: Moment) fails OutOfOrder | R
   claim if succeeds {
     every move: (State, State) {
       is_counted = is_move and move == (old @visit.state, state)
-      (@past.moves.get(move) else 0) == (old @past.moves.get(move) else 0) + Int(is_counted)
+      (@moves.get(move) else 0) == (old @moves.get(move) else 0) + Int(is_counted)
     }
   }
 
@@ -130,7 +138,7 @@ pub fn Timeline.report(edit self, state: State, at: Moment) fails OutOfOrder | R
   // only a move lets that end and that start be seen.
   claim if succeeds {
     if silence == 0s and state == old @visit.state {
-      @visit == old @visit and identical(@past, old @past)
+      @visit == old @visit and identical(@past, old @past) and identical(@moves, old @moves)
     } else {
       @visit == Visit { state, since: at, start_was_seen: is_move }
         and (old self).has_counted_visit(
@@ -167,7 +175,7 @@ pub fn Timeline.report(edit self, state: State, at: Moment) fails OutOfOrder | R
   if not is_in_time or state != @visit.state {
     stay.kind = if is_in_time and @visit.start_was_seen { :complete } else { :partial }
     @past.add_stay(@visit.state, stay)
-    if is_in_time { @past.add_move(@visit.state, state) }
+    if is_in_time { add_move(edit @moves, edit @exits, @visit.state, state) }
 
     if edit @ledger is some(ledger) {
       ledger.record(@visit.state, state, Change { ended: stay, is_move: is_in_time, verdict })
@@ -209,7 +217,7 @@ pub fn Timeline.summary(self, at: Moment) -> Summary<State> fails OutOfOrder {
   claim if succeeds {
     result.span == Elapsed.from(end - @first_report)
       and result.unknown == @past.unknown + Elapsed.from(@silence_until(end))
-      and identical(result.moves, @past.moves)
+      and identical(result.moves, @moves)
   }
 
   // The latest visit's end wasn't seen, so it's never taken for a complete one.
@@ -249,7 +257,7 @@ pub fn Timeline.summary(self, at: Moment) -> Summary<State> fails OutOfOrder {
   @check_order(at)
 
   stay = @observed_stay(at)
-  var summary = Summary.from_tally(@past)
+  var summary = Summary.from_tally(@past, @moves, @exits)
   summary.add_visit(@visit.state, stay.kind, stay.length())
   summary.add_unknown(stay.silence())
   if @counter is some(counter) { summary.count_failures(counter.count, counter.roles.value) }
