@@ -1,7 +1,7 @@
 // The figures of a period, in the form that claims add up and compare.
 
 import ./periods { Period }
-import ./stay { Stay }
+import ./segment { Segment }
 import ./visits { StateTotals }
 
 // One state's figures, the unknown time, and the count of one move. A claim that holds for every
@@ -28,28 +28,32 @@ internal spec fn Figures.of(totals: StateTotals, unknown: Int, move_count: Int) 
   }
 }
 
-// What a stay adds to a period. A visit to another state only adds its silence.
-internal spec fn Figures.of_stay(stay: Stay, period: Period, is_same_state: Bool) -> Figures {
+// What a segment adds to a period. A visit to another state only adds its silence.
+internal spec fn Figures.of_segment(
+  segment: Segment,
+  period: Period,
+  is_same_state: Bool,
+) -> Figures {
   opaque
 
   claim result.longest_stay >= 0 and result.move_count == 0
-  claim if period.end is some(end) and end <= stay.since { result == Figures {} }
-  claim if stay.until < period.first_moment() { result == Figures {} }
+  claim if period.end is some(end) and end <= segment.since { result == Figures {} }
+  claim if segment.until < period.first_moment() { result == Figures {} }
 
-  unknown = period.overlap(stay.seen_until, stay.until).micros()
+  unknown = period.overlap(segment.seen_until, segment.until).micros()
   if not is_same_state { return Figures { unknown } }
 
-  time = period.overlap(stay.since, stay.seen_until).micros()
-  length = (stay.seen_until - stay.since).micros()
-  last_moment = if length > 0 { stay.seen_until - 1us } else { stay.since }
-  is_averaged = stay.kind == :complete and period.has(last_moment)
+  time = period.overlap(segment.since, segment.seen_until).micros()
+  length = (segment.seen_until - segment.since).micros()
+  last_moment = if length > 0 { segment.seen_until - 1us } else { segment.since }
+  is_averaged = segment.kind == :complete and period.has(last_moment)
   Figures {
     time,
-    visit_count: Int(period.has(stay.since)),
+    visit_count: Int(period.has(segment.since)),
     complete_count: Int(is_averaged),
     complete_time: if is_averaged { length } else { 0 },
     longest_stay: if time > 0 {
-      (period.cut_off(stay.seen_until) - stay.since).micros()
+      (period.cut_off(segment.seen_until) - segment.since).micros()
     } else {
       0
     },
@@ -58,12 +62,12 @@ internal spec fn Figures.of_stay(stay: Stay, period: Period, is_same_state: Bool
 }
 
 // Once a visit has been seen beyond a period's end, how it goes on doesn't matter to that period.
-proof fn later_time_is_ignored(a: Stay, b: Stay, period: Period, is_same_state: Bool) {
-  about Figures.of_stay(a, period, is_same_state), Figures.of_stay(b, period, is_same_state)
+proof fn later_time_is_ignored(a: Segment, b: Segment, period: Period, is_same_state: Bool) {
+  about Figures.of_segment(a, period, is_same_state), Figures.of_segment(b, period, is_same_state)
   claim if a.since == b.since
       and period.end is some(end)
       and end < min(a.seen_until, b.seen_until) {
-    Figures.of_stay(a, period, is_same_state) == Figures.of_stay(b, period, is_same_state)
+    Figures.of_segment(a, period, is_same_state) == Figures.of_segment(b, period, is_same_state)
   }
 }
 

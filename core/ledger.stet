@@ -9,13 +9,13 @@ import ./failures { Roles, Verdict }
 import ./figures { Figures }
 import ./moves { Moves, were_all_seen }
 import ./periods { Period, Periods }
-import ./stay { Stay }
+import ./segment { Segment }
 import ./summary { Summary }
 import ./tally { Tally }
 
 // What was shown by a report that ended one visit and began another. There's only a verdict if
 // roles were given.
-internal data Change { ended: Stay, is_move: Bool, verdict: Verdict? }
+internal data Change { ended: Segment, is_move: Bool, verdict: Verdict? }
 
 // What happened from the start of a period's first visit to the start of its last.
 type Page<State: Key + Copy + Owned> {
@@ -35,7 +35,7 @@ type Page<State: Key + Copy + Owned> {
   claim were_all_seen(@moves)
 
 // A page, with the last visit that began in its period. Neither will change again.
-data ClosedPage<State: Key + Copy + Owned> { page: Page<State>, state: State, stay: Stay }
+data ClosedPage<State: Key + Copy + Owned> { page: Page<State>, state: State, segment: Segment }
 
 internal type Ledger<State: Key + Copy + Owned> {
   internal readonly periods: Periods,
@@ -69,19 +69,19 @@ internal type Ledger<State: Key + Copy + Owned> {
   claim @open.reaches(@latest_start, @periods) and @first_start <= @open.start
   claim every index in 0..@closed.size {
     each = @closed[index]
-    each.page.reaches(each.stay.since, @periods)
+    each.page.reaches(each.segment.since, @periods)
       and @first_start <= each.page.start
-      and each.stay.until <= @open.start
-      and each.page.number < @periods.number_of(each.stay.until)
+      and each.segment.until <= @open.start
+      and each.page.number < @periods.number_of(each.segment.until)
       and each.page.number + (@closed.size - index) <= @open.number
   }
   claim every later in 0..@closed.size {
     every earlier in 0..later { @closed[earlier].page.number < @closed[later].page.number }
   }
   claim every index in 1..@closed.size {
-    @closed[index - 1].stay.until == @closed[index].page.start
+    @closed[index - 1].segment.until == @closed[index].page.start
   }
-  claim if @closed.last() is some(last) { last.stay.until == @open.start }
+  claim if @closed.last() is some(last) { last.segment.until == @open.start }
 
   // No page is dropped while there's room for it.
   claim @closed.size == @periods.keep
@@ -107,15 +107,15 @@ internal fn Ledger.record(edit self, from: State, to: State, change: Change) {
   claim @latest_start == change.ended.until and @first_start == old @first_start
   claim identical(@periods, old @periods)
 
-  // Each period that's still on offer gains its part of the stay, and the report's own period gains
-  // the move and the failure.
+  // Each period that's still on offer gains its part of the segment, and the report's own period
+  // gains the move and the failure.
   claim every during: Moment {
     if @periods.is_on_offer(during, change.ended.until) {
       period = @periods.holding(during)
       every move: (State, State) {
         is_counted = change.is_move and move == (from, to) and period.has(change.ended.until)
         added = Figures {
-          ..Figures.of_stay(change.ended, period, move.0 == from),
+          ..Figures.of_segment(change.ended, period, move.0 == from),
           move_count: Int(is_counted),
         }
 
@@ -158,37 +158,39 @@ fn Ledger.record_verdict(edit self, previous: State, verdict: Verdict) {
   @looks_to_earlier_page = false
 }
 
-fn Ledger.extend_page(edit self, state: State, stay: Stay) {
-  proved require stay.kind != :ongoing, stay.since == @latest_start, @open_period.has(stay.until)
+fn Ledger.extend_page(edit self, state: State, segment: Segment) {
+  proved require segment.kind != :ongoing,
+    segment.since == @latest_start,
+    @open_period.has(segment.until)
 
-  claim @latest_start == stay.until and @first_start == old @first_start
+  claim @latest_start == segment.until and @first_start == old @first_start
   claim identical(@periods, old @periods)
   claim every during: Moment {
-    if @periods.is_on_offer(during, stay.until) { @has_gained(old self, during, state, stay) }
+    if @periods.is_on_offer(during, segment.until) { @has_gained(old self, during, state, segment) }
   }
 
-  @open.tally.add_stay(state, stay)
-  @latest_start = proof_only(stay.until)
+  @open.tally.add_segment(state, segment)
+  @latest_start = proof_only(segment.until)
 }
 
 // Closes the open page with its last visit, and opens one where the next visit begins.
-fn Ledger.turn_page(edit self, state: State, stay: Stay) {
-  proved require stay.since == @latest_start, not @open_period.has(stay.until)
+fn Ledger.turn_page(edit self, state: State, segment: Segment) {
+  proved require segment.since == @latest_start, not @open_period.has(segment.until)
 
-  claim @latest_start == stay.until and @first_start == old @first_start
+  claim @latest_start == segment.until and @first_start == old @first_start
   claim identical(@periods, old @periods)
   claim every during: Moment {
-    if @periods.is_on_offer(during, stay.until) { @has_gained(old self, during, state, stay) }
+    if @periods.is_on_offer(during, segment.until) { @has_gained(old self, during, state, segment) }
   }
 
-  next = Page<State> { number: @periods.number_of(stay.until), start: proof_only(stay.until) }
+  next = Page<State> { number: @periods.number_of(segment.until), start: proof_only(segment.until) }
   var page = replace(edit @open, next)
   page.pack()
   if @closed.size == @periods.keep { @closed.pop_front() }
-  @closed.push_back(Box.of(ClosedPage { page, state, stay }))
-  @open_period = @periods.holding(stay.until)
+  @closed.push_back(Box.of(ClosedPage { page, state, segment }))
+  @open_period = @periods.holding(segment.until)
   @looks_to_earlier_page = true
-  @latest_start = proof_only(stay.until)
+  @latest_start = proof_only(segment.until)
 
   spec dropped = Int(old @closed.size == @periods.keep)
   prove every index in 0..@closed.size - 1 {
@@ -204,20 +206,20 @@ fn Ledger.turn_page(edit self, state: State, stay: Stay) {
   }
 }
 
-// Sums up a period that's on offer. `state` and `stay` are the latest visit, and `roles` are those
-// that the failures were counted with, if any were given.
+// Sums up a period that's on offer. `state` and `segment` are those of the latest visit, and
+// `roles` are those that the failures were counted with, if any were given.
 internal fn Ledger.summary(
   self,
   during: Moment,
   state: State,
-  stay: Stay,
+  segment: Segment,
   roles: Frozen<Roles<State>>?,
 ) -> Summary<State> {
-  proved require stay.since == @latest_start, @periods.is_on_offer(during, stay.until)
+  proved require segment.since == @latest_start, @periods.is_on_offer(during, segment.until)
 
-  claim result.span == Elapsed.from(@periods.holding(during).overlap(@first_start, stay.until))
+  claim result.span == Elapsed.from(@periods.holding(during).overlap(@first_start, segment.until))
   claim every move: (State, State) {
-    latest = Figures.of_stay(stay, @periods.holding(during), move.0 == state)
+    latest = Figures.of_segment(segment, @periods.holding(during), move.0 == state)
     result.figures(move) == @figures(during, move).plus(latest)
   }
 
@@ -226,16 +228,16 @@ internal fn Ledger.summary(
   index = @closed_before(number)
   var summary = Summary<State>.uncounted()
   if @closed.get(index - 1) is some(earlier) {
-    summary.add_part(earlier.state, earlier.stay, period)
+    summary.add_part(earlier.state, earlier.segment, period)
   }
 
   if @closed.get(index) is some(own) and own.page.number == number {
     own.page.add_to(edit summary)
-    summary.add_part(own.state, own.stay, period)
+    summary.add_part(own.state, own.segment, period)
   }
 
   if @open.number == number { @open.add_to(edit summary) }
-  summary.add_part(state, stay, period)
+  summary.add_part(state, segment, period)
   if roles is some(given) {
     summary.count_failures(@failures(during), given.value, @lead_up_to(during))
   }
@@ -296,14 +298,14 @@ internal spec fn Ledger.figures(self, during: Moment, move: (State, State)) -> F
   period = @periods.holding(during)
   index = @closed_before(number)
   carried = if @closed.get(index - 1) is some(earlier) {
-    Figures.of_stay(earlier.stay, period, move.0 == earlier.state)
+    Figures.of_segment(earlier.segment, period, move.0 == earlier.state)
   } else {
     Figures {}
   }
 
   if @open.number == number { return carried.plus(@open.figures(move)) }
   if @closed.get(index) is some(own) and own.page.number == number {
-    last = Figures.of_stay(own.stay, period, move.0 == own.state)
+    last = Figures.of_segment(own.segment, period, move.0 == own.state)
     return carried.plus(own.page.figures(move)).plus(last)
   }
 
@@ -318,16 +320,16 @@ spec fn Page.reaches(self, end: Moment, periods: Periods) -> Bool {
     and @tally.span == Elapsed.from(end - @start)
 }
 
-// Whether a period has what it had before, and its part of one more stay.
+// Whether a period has what it had before, and its part of one more segment.
 spec fn Ledger.has_gained(
   self,
   before: Ledger<State>,
   during: Moment,
   state: State,
-  stay: Stay,
+  segment: Segment,
 ) -> Bool {
   @failures(during) == before.failures(during) and every move: (State, State) {
-    part = Figures.of_stay(stay, @periods.holding(during), move.0 == state)
+    part = Figures.of_segment(segment, @periods.holding(during), move.0 == state)
     @figures(during, move) == before.figures(during, move).plus(part)
   }
 }

@@ -6,7 +6,7 @@ import ./failures { CountWithRoles, Role, Roles }
 import ./figures { Figures }
 import ./moves { Exits, Moves, are_in_step, pool_moves, were_all_seen }
 import ./periods { Period }
-import ./stay { Stay }
+import ./segment { Segment }
 import ./tally { Tally }
 import ./visits { StateTotals, VisitKind }
 
@@ -219,23 +219,28 @@ internal fn Summary.add_visit(edit self, state: State, kind: VisitKind, length: 
 }
 
 // Adds the part of a visit, and of the silence after it, that lies in a period.
-internal fn Summary.add_part(edit self, state: State, stay: Stay, period: Period) {
-  claim @span == old @span + Elapsed.from(period.overlap(stay.since, stay.until))
+internal fn Summary.add_part(edit self, state: State, segment: Segment, period: Period) {
+  claim @span == old @span + Elapsed.from(period.overlap(segment.since, segment.until))
   claim every move: (State, State) {
-    @figures(move) == (old self).figures(move).plus(Figures.of_stay(stay, period, move.0 == state))
+    @figures(move)
+      == (old self).figures(move).plus(Figures.of_segment(segment, period, move.0 == state))
   }
 
   // These two steps keep the search short.
-  prove Figures.of_stay(stay, period, false) == Figures { unknown: i128(stay.silence_in(period)) }
-  prove Figures.of_stay(stay, period, true)
-    == Figures.of(stay.totals_in(period) else StateTotals {}, i128(stay.silence_in(period)), 0)
+  prove Figures.of_segment(segment, period, false)
+    == Figures { unknown: i128(segment.silence_in(period)) }
+  prove Figures.of_segment(segment, period, true) == Figures.of(
+    segment.totals_in(period) else StateTotals {},
+    i128(segment.silence_in(period)),
+    0,
+  )
 
-  if stay.totals_in(period) is some(totals) {
+  if segment.totals_in(period) is some(totals) {
     @states.get_or_insert(state, StateTotals {}).add(totals)
     @span += totals.time()
   }
 
-  @add_unknown(stay.silence_in(period))
+  @add_unknown(segment.silence_in(period))
 }
 
 internal fn Summary.add_tally(edit self, tally: Tally<State>) {

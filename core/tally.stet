@@ -3,7 +3,7 @@
 
 import ./elapsed { Elapsed }
 import ./figures { Figures }
-import ./stay { Stay }
+import ./segment { Segment }
 import ./visits { StateTotals, Visits }
 import ./periods { Period }
 
@@ -26,25 +26,25 @@ internal type Tally<State: Key + Copy + Owned> {
 
 internal fn Tally.new() -> Tally<State> { Tally { span: 0, unknown: 0, states: Map() } }
 
-internal fn Tally.add_stay(edit self, state: State, stay: Stay) {
-  proved require stay.kind != :ongoing
+internal fn Tally.add_segment(edit self, state: State, segment: Segment) {
+  proved require segment.kind != :ongoing
 
-  claim @of(state).has_one_more((old self).of(state), stay.kind, stay.length())
+  claim @of(state).has_one_more((old self).of(state), segment.kind, segment.visit_length())
   claim every other: State { other == state or @of(other) == (old self).of(other) }
   claim every period: Period {
-    if period.has(stay.since) and period.has(stay.until) {
+    if period.has(segment.since) and period.has(segment.until) {
       every other: State {
         @figures(other)
-          == (old self).figures(other).plus(Figures.of_stay(stay, period, other == state))
+          == (old self).figures(other).plus(Figures.of_segment(segment, period, other == state))
       }
     }
   }
 
   edit visits = @states.get_or_insert(state, EndedVisits {})
-  visit = Visits.one(stay.length())
-  if stay.kind == :complete { visits.complete.add(visit) } else { visits.partial.add(visit) }
-  @unknown += stay.silence()
-  @span += stay.length() + stay.silence()
+  visit = Visits.one(segment.visit_length())
+  if segment.kind == :complete { visits.complete.add(visit) } else { visits.partial.add(visit) }
+  @unknown += segment.silence()
+  @span += segment.visit_length() + segment.silence()
 }
 
 // Frees all that it can, for a tally that has stopped growing.

@@ -8,7 +8,7 @@ import ./figures { Figures }
 import ./ledger { Change, Ledger }
 import ./moves { Exits, Moves, add_move, are_in_step }
 import ./periods { NotOnOffer, Period, Periods }
-import ./stay { Stay }
+import ./segment { Segment }
 import ./summary { Summary }
 import ./tally { Tally }
 import ./visits { Crossing, StateTotals, VisitKind }
@@ -170,15 +170,15 @@ pub fn Timeline.report(edit self, state: State, at: Moment) fails OutOfOrder | R
   if @retired_at is some(retired_at) and at > retired_at { fail Retired { at, retired_at } }
 
   verdict: Verdict? = if edit @counter is some(counter) { counter.report(state) } else { none }
-  var stay = @stay_until(at)
-  is_in_time = stay.kind == :ongoing
+  var segment = @segment_until(at)
+  is_in_time = segment.kind == :ongoing
   if not is_in_time or state != @visit.state {
-    stay.kind = if is_in_time and @visit.start_was_seen { :complete } else { :partial }
-    @past.add_stay(@visit.state, stay)
+    segment.kind = if is_in_time and @visit.start_was_seen { :complete } else { :partial }
+    @past.add_segment(@visit.state, segment)
     if is_in_time { add_move(edit @moves, edit @exits, @visit.state, state) }
 
     if edit @ledger is some(ledger) {
-      ledger.record(@visit.state, state, Change { ended: stay, is_move: is_in_time, verdict })
+      ledger.record(@visit.state, state, Change { ended: segment, is_move: is_in_time, verdict })
     }
 
     @visit = Visit { state, since: at, start_was_seen: is_in_time }
@@ -256,10 +256,10 @@ pub fn Timeline.summary(self, at: Moment) -> Summary<State> fails OutOfOrder {
 
   @check_order(at)
 
-  stay = @observed_stay(at)
+  segment = @observed_segment(at)
   var summary = Summary.from_tally(@past, @moves, @exits)
-  summary.add_visit(@visit.state, stay.kind, stay.length())
-  summary.add_unknown(stay.silence())
+  summary.add_visit(@visit.state, segment.kind, segment.visit_length())
+  summary.add_unknown(segment.silence())
   if @counter is some(counter) { summary.count_failures(counter.count, counter.roles.value) }
   summary
 }
@@ -308,13 +308,13 @@ pub fn Timeline.period_summary(self, during: Moment, at: Moment) -> Summary<Stat
 
   period = ledger.periods.holding(during)
   if @is_yet_to_report(period) or @is_gone_before(period) { return Summary.new() }
-  ledger.summary(during, @visit.state, @observed_stay(at), @counter?.roles)
+  ledger.summary(during, @visit.state, @observed_segment(at), @counter?.roles)
 }
 
 // The latest visit, as it stands at `at` if there's no other report.
-fn Timeline.stay_until(self, at: Moment) -> Stay {
+fn Timeline.segment_until(self, at: Moment) -> Segment {
   expiry = @expiry_before(at)
-  Stay {
+  Segment {
     kind: if expiry is none { :ongoing } else { :partial },
     since: @visit.since,
     seen_until: expiry else at,
@@ -323,9 +323,9 @@ fn Timeline.stay_until(self, at: Moment) -> Stay {
 }
 
 // The latest visit, as a summary at `at` shows it. Retirement cuts it short, so its end isn't seen.
-fn Timeline.observed_stay(self, at: Moment) -> Stay {
-  retired_at = @retirement_by(at) else return @stay_until(at)
-  Stay { ..@stay_until(retired_at), kind: :partial }
+fn Timeline.observed_segment(self, at: Moment) -> Segment {
+  retired_at = @retirement_by(at) else return @segment_until(at)
+  Segment { ..@segment_until(retired_at), kind: :partial }
 }
 
 // Whether a period ended before the first report.
@@ -389,7 +389,7 @@ pub spec fn Timeline.reported_figures(self, during: Moment, move: (State, State)
 
   ledger = @ledger else return Figures {}
   period = ledger.periods.holding(during)
-  latest = Figures.of_stay(@stay_until(@latest_report), period, move.0 == @visit.state)
+  latest = Figures.of_segment(@segment_until(@latest_report), period, move.0 == @visit.state)
   ledger.figures(during, move).plus(latest)
 }
 

@@ -2,8 +2,8 @@ import ../tests/helpers { minute, minutes }
 
 fn hour(start: Int) -> Period { Period { start: minute(start), end: minute(start + 60) } }
 
-fn complete_visit(from: Int, to: Int) -> Stay {
-  Stay { kind: :complete, since: minute(from), seen_until: minute(to), until: minute(to) }
+fn complete_visit(from: Int, to: Int) -> Segment {
+  Segment { kind: :complete, since: minute(from), seen_until: minute(to), until: minute(to) }
 }
 
 test "a visit is counted where it began, and averaged where it last had time" {
@@ -32,6 +32,13 @@ test "a visit's parts add up to the whole, in any order" {
 }
 
 test "a silence is cut at the boundaries" {
-  stay = Stay { kind: :partial, since: minute(40), seen_until: minute(95), until: minute(180) }
-  expect [0, 60, 120, 180].map(start => stay.silence_in(hour(start))) == [0, 25, 60, 0].map(minutes)
+  segment = Segment {
+    kind: :partial,
+    since: minute(40),
+    seen_until: minute(95),
+    until: minute(180),
+  }
+
+  expect [0, 60, 120, 180].map(start => segment.silence_in(hour(start)))
+    == [0, 25, 60, 0].map(minutes)
 }

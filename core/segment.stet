@@ -1,4 +1,4 @@
-// What one visit adds to each period.
+// A history is a run of segments, each of which is one visit and any silence after it.
 
 import ./elapsed { Elapsed }
 import ./periods { Period }
@@ -6,14 +6,14 @@ import ./visits { Crossing, StateTotals, VisitKind }
 
 // A visit that was seen from `since` to `seen_until`, and the silence from then to `until`, which
 // is the start of the next visit or the moment of asking.
-internal data Stay { kind: VisitKind, since: Moment, seen_until: Moment, until: Moment }
+internal data Segment { kind: VisitKind, since: Moment, seen_until: Moment, until: Moment }
   where since <= seen_until <= until
 
-internal fn Stay.length(self) -> Elapsed { Elapsed.from(@seen_until - @since) }
-internal fn Stay.silence(self) -> Elapsed { Elapsed.from(@until - @seen_until) }
+internal fn Segment.visit_length(self) -> Elapsed { Elapsed.from(@seen_until - @since) }
+internal fn Segment.silence(self) -> Elapsed { Elapsed.from(@until - @seen_until) }
 
 // Returns none unless the visit began in the period or had time in it.
-internal fn Stay.totals_in(self, period: Period) -> StateTotals? {
+internal fn Segment.totals_in(self, period: Period) -> StateTotals? {
   began_here = period.has(@since)
   time = Elapsed.from(period.overlap(@since, @seen_until))
   if not began_here and time == 0 { return none }
@@ -32,6 +32,6 @@ internal fn Stay.totals_in(self, period: Period) -> StateTotals? {
   totals
 }
 
-internal fn Stay.silence_in(self, period: Period) -> Elapsed {
+internal fn Segment.silence_in(self, period: Period) -> Elapsed {
   Elapsed.from(period.overlap(@seen_until, @until))
 }
