@@ -30,7 +30,8 @@ internal fn PeriodTotals.new(
 ) -> PeriodTotals<Entity, State> {
   var arrivals = Map<Int, List<Int>>()
   for position in 0..timelines.size {
-    first = periods.partition_point(period => timelines.value_at(position).is_yet_to_report(period))
+    timeline = timelines.value_at(position)
+    first = periods.partition_point(period => timeline.is_period_before_first_report(period))
     arrivals.get_or_insert(first, []).push(position)
   }
 
@@ -45,7 +46,9 @@ pub PeriodTotals<Entity: Key + Copy + Owned, State: Key + Copy + Owned> is Itera
       @present.sort()
     }
 
-    @present.retain(position => not @timelines.value_at(position).is_gone_before(period))
+    @present.retain(
+      position => not @timelines.value_at(position).is_period_after_retirement(period)
+    )
     @index += 1
 
     var total = Summary<State>.new()

@@ -167,7 +167,7 @@ pub fn Timeline.report(edit self, state: State, at: Moment) fails OutOfOrder | R
   }
 
   @check_order(at)
-  if @retired_at is some(retired_at) and at > retired_at { fail Retired { at, retired_at } }
+  if @retirement_before(at) is some(retired_at) { fail Retired { at, retired_at } }
 
   verdict: Verdict? = if edit @counter is some(counter) { counter.report(state) } else { none }
   var segment = @segment_until(at)
@@ -307,7 +307,10 @@ pub fn Timeline.period_summary(self, during: Moment, at: Moment) -> Summary<Stat
   if not ledger.periods.is_on_offer(during, at) { fail NotOnOffer { during, at } }
 
   period = ledger.periods.holding(during)
-  if @is_yet_to_report(period) or @is_gone_before(period) { return Summary.new() }
+  if @is_period_before_first_report(period) or @is_period_after_retirement(period) {
+    return Summary.new()
+  }
+
   ledger.summary(during, @visit.state, @observed_segment(at), @counter?.roles)
 }
 
@@ -328,21 +331,29 @@ fn Timeline.observed_segment(self, at: Moment) -> Segment {
   Segment { ..@segment_until(retired_at), kind: :partial }
 }
 
-// Whether a period ended before the first report.
-internal fn Timeline.is_yet_to_report(self, period: Period) -> Bool {
+// Whether a period is over by the time of the first report.
+internal fn Timeline.is_period_before_first_report(self, period: Period) -> Bool {
   period.end is some(end) and end <= @first_report
 }
 
-// Whether retirement leaves nothing for a period. One that starts at that very moment may still
-// have a visit of no length.
-internal fn Timeline.is_gone_before(self, period: Period) -> Bool {
-  @retirement_by(period.first_moment()) is not none and not period.has(@visit.since)
+// The next three ask whether retirement has come, and only differ at its very moment.
+//
+// For a report, it hasn't, since that moment is still part of the observed span.
+fn Timeline.retirement_before(self, at: Moment) -> Moment? {
+  retired_at = try @retired_at
+  if retired_at < at { retired_at } else { none }
 }
 
-// The moment of retirement, if it has come by `at`.
+// For a summary, it has, since the latest visit can't go on from there.
 fn Timeline.retirement_by(self, at: Moment) -> Moment? {
   retired_at = try @retired_at
   if retired_at <= at { retired_at } else { none }
+}
+
+// For a period that starts then, it has, unless a report at that moment began a visit. The period
+// has that visit, though it's of no length.
+internal fn Timeline.is_period_after_retirement(self, period: Period) -> Bool {
+  @retirement_by(period.first_moment()) is not none and not period.has(@visit.since)
 }
 
 // When the latest report expired, if that was before `at`. It still holds at the very end of its
