@@ -5,6 +5,7 @@ pub module
 
 import ./core/elapsed
 import ./core/failures
+import ./core/figures
 import ./core/period_totals
 import ./core/periods
 import ./core/reliability
@@ -12,9 +13,6 @@ import ./core/summary
 import ./core/timeline
 import ./core/tracker
 import ./core/visits
-import ./core/figures
-
-pub type Figures = figures.Figures
 
 pub type BadPeriods = periods.BadPeriods
 pub type Crossing = visits.Crossing
@@ -35,3 +33,7 @@ pub type Summary<State> = summary.Summary<State>
 pub type Timeline<State> = timeline.Timeline<State>
 pub type Tracker<Entity, State> = tracker.Tracker<Entity, State>
 pub type Visits = visits.Visits
+
+// This is only for claims. `Summary.figures` is public, so that the proofs outside core/ can
+// compare two summaries, and the type that it returns then has to be exported too.
+pub type Figures = figures.Figures
