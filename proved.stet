@@ -282,9 +282,7 @@ pub fn effect_on_settled_period(
     every move: (Int, Int) { result.after.figures(move) == result.before.figures(move) }
   }
 
-  claim if succeeds
-      and is_settled
-      and (old timeline).has_roles(state => listed_role(state, roles)) {
+  claim if succeeds and is_settled and (old timeline).has_roles(state => role_in(state, roles)) {
     failures_of(result.before, roles) is some(count) and failures_of(result.after, roles) == count
   }
 
@@ -322,7 +320,7 @@ pub fn effect_of_retirement(
       }
   }
 
-  claim if succeeds and (old timeline).has_roles(state => listed_role(state, roles)) {
+  claim if succeeds and (old timeline).has_roles(state => role_in(state, roles)) {
     failures_of(result.before, roles) is some(count) and failures_of(result.after, roles) == count
   }
 
@@ -346,7 +344,7 @@ pub fn retirement_after_settled_period(
     every move: (Int, Int) { result.after.figures(move) == result.before.figures(move) }
   }
 
-  claim if succeeds and (old timeline).has_roles(state => listed_role(state, roles)) {
+  claim if succeeds and (old timeline).has_roles(state => role_in(state, roles)) {
     failures_of(result.before, roles) is some(count) and failures_of(result.after, roles) == count
   }
 
@@ -357,17 +355,23 @@ pub fn retirement_after_settled_period(
 
 // A function that takes another is only proved for those that it's given, so this gives it any
 // choice of roles that two lists can make.
-pub fn judge(summary: Summary<Int>, healthy: [Int], excused: [Int]) -> Reliability {
+pub fn judge(summary: Summary<Int>, roles: RoleLists) -> Reliability {
   claim result.healthy + result.excused + result.down + result.unknown == summary.span
 
-  Reliability(summary, state => role_in(state, healthy, excused))
+  Reliability(summary, state => role_in(state, roles))
 }
 
 // Any choice of roles that two lists can make.
 pub data RoleLists { healthy: List<Int>, excused: List<Int> }
 
-fn listed_role(state: Int, roles: RoleLists) -> Role {
-  role_in(state, roles.healthy, roles.excused)
+fn role_in(state: Int, roles: RoleLists) -> Role {
+  if roles.healthy.has(state) {
+    :healthy
+  } else if roles.excused.has(state) {
+    :excused
+  } else {
+    :down
+  }
 }
 
 // Follows a whole history with one choice of roles, and judges it with another. A count is given
@@ -383,18 +387,18 @@ pub fn failures_of_history(
 ) -> Int? {
   require states.size == times.size > 0
 
-  spec agree = every state in states { listed_role(state, counted) == listed_role(state, judged) }
+  spec agree = every state in states { role_in(state, counted) == role_in(state, judged) }
 
   claim if times.is_sorted() and times[times.size - 1] <= now { succeeds }
   claim if succeeds { (result is not none) == agree }
   claim if succeeds and result is some(count) {
-    count == failures_in(states, state => listed_role(state, judged))
+    count == failures_in(states, state => role_in(state, judged))
   }
 
-  var timeline = Timeline.new(states[0], times[0], lifetime, listed_role(_, counted))
+  var timeline = Timeline.new(states[0], times[0], lifetime, role_in(_, counted))
   for index in 1..states.size {
     invariant timeline.latest_report == times[index - 1]
-    invariant timeline.has_followed(states[..index], state => listed_role(state, counted))
+    invariant timeline.has_followed(states[..index], state => role_in(state, counted))
 
     timeline.report(states[index], times[index])
   }
@@ -424,17 +428,17 @@ pub fn failures_of_pool(a: Summary<Int>, b: Summary<Int>, judged: RoleLists) -> 
 }
 
 fn failures_of(summary: Summary<Int>, roles: RoleLists) -> Int? {
-  Reliability(summary, state => listed_role(state, roles)).failures
+  Reliability(summary, state => role_in(state, roles)).failures
 }
 
 // Take out the excused reports, and there's one failure for each healthy one that's followed by one
 // that's down. So however many excused visits are put in, and wherever, the count is the same.
 pub proof fn each_change_is_one_failure(states: [Int], roles: RoleLists) {
-  spec kept = states.filter(state => listed_role(state, roles) != :excused)
+  spec kept = states.filter(state => role_in(state, roles) != :excused)
 
-  claim failures_in(states, state => listed_role(state, roles)) == changes_to_down(kept, roles)
-  claim last_unexcused_role(states, state => listed_role(state, roles))
-    == kept.last().map(state => listed_role(state, roles))
+  claim failures_in(states, state => role_in(state, roles)) == changes_to_down(kept, roles)
+  claim last_unexcused_role(states, state => role_in(state, roles))
+    == kept.last().map(state => role_in(state, roles))
 
   if states.size > 0 { each_change_is_one_failure(states[..states.size - 1], roles) }
 }
@@ -442,19 +446,19 @@ pub proof fn each_change_is_one_failure(states: [Int], roles: RoleLists) {
 // How often a healthy state is followed at once by one that's down.
 spec fn changes_to_down(states: [Int], roles: RoleLists) -> Int {
   if states.size < 2 { return 0 }
-  is_change = listed_role(states[states.size - 2], roles) == :healthy
-    and listed_role(states[states.size - 1], roles) == :down
+  is_change = role_in(states[states.size - 2], roles) == :healthy
+    and role_in(states[states.size - 1], roles) == :down
   changes_to_down(states[..states.size - 1], roles) + Int(is_change)
 }
 
 proof fn only_reported_roles_matter(states: [Int], a: RoleLists, b: RoleLists) {
-  spec agree = every state in states { listed_role(state, a) == listed_role(state, b) }
+  spec agree = every state in states { role_in(state, a) == role_in(state, b) }
 
   claim if agree {
-    failures_in(states, state => listed_role(state, a))
-        == failures_in(states, state => listed_role(state, b))
-      and last_unexcused_role(states, state => listed_role(state, a))
-        == last_unexcused_role(states, state => listed_role(state, b))
+    failures_in(states, state => role_in(state, a))
+        == failures_in(states, state => role_in(state, b))
+      and last_unexcused_role(states, state => role_in(state, a))
+        == last_unexcused_role(states, state => role_in(state, b))
   }
 
   if states.size > 0 { only_reported_roles_matter(states[..states.size - 1], a, b) }
@@ -464,57 +468,38 @@ proof fn only_reported_roles_matter(states: [Int], a: RoleLists, b: RoleLists) {
 pub proof fn excused_and_unknown_time_are_ignored(
   a: Summary<Int>,
   b: Summary<Int>,
-  healthy: [Int],
-  excused: [Int],
+  roles: RoleLists,
 ) {
   require every state: Int {
-    role_in(state, healthy, excused) == :excused
-      or a.of(state).exact_time() == b.of(state).exact_time()
+    role_in(state, roles) == :excused or a.of(state).exact_time() == b.of(state).exact_time()
   }
 
-  claim identical(
-    judge(a, healthy, excused).availability(),
-    judge(b, healthy, excused).availability(),
-  )
+  claim identical(judge(a, roles).availability(), judge(b, roles).availability())
 
-  same_time_with_role(a, b, healthy, excused, :healthy)
-  same_time_with_role(a, b, healthy, excused, :down)
-}
-
-fn role_in(state: Int, healthy: [Int], excused: [Int]) -> Role {
-  if healthy.has(state) { :healthy } else if excused.has(state) { :excused } else { :down }
+  same_time_with_role(a, b, roles, :healthy)
+  same_time_with_role(a, b, roles, :down)
 }
 
 // The summaries may list their states in different orders. So this makes a table with a row for
 // each of one's and a column for each of the other's, and adds it up both ways.
-proof fn same_time_with_role(
-  a: Summary<Int>,
-  b: Summary<Int>,
-  healthy: [Int],
-  excused: [Int],
-  role: Role,
-) {
+proof fn same_time_with_role(a: Summary<Int>, b: Summary<Int>, roles: RoleLists, role: Role) {
   require every state: Int {
-    role_in(state, healthy, excused) != role or a.of(state).exact_time() == b.of(state).exact_time()
+    role_in(state, roles) != role or a.of(state).exact_time() == b.of(state).exact_time()
   }
 
-  claim time_with_role(a.states.entry_list(), state => role_in(state, healthy, excused), role)
-    == time_with_role(b.states.entry_list(), state => role_in(state, healthy, excused), role)
+  claim time_with_role(a.states.entry_list(), state => role_in(state, roles), role)
+    == time_with_role(b.states.entry_list(), state => role_in(state, roles), role)
 
   sum_by_rows_or_columns(
     a.states.entry_list(),
     b.states.entry_list(),
-    (row, column) => if row.key == column.key and role_in(row.key, healthy, excused) == role {
+    (row, column) => if row.key == column.key and role_in(row.key, roles) == role {
       row.value.exact_time()
     } else {
       0
     },
-    row => if role_in(row.key, healthy, excused) == role { row.value.exact_time() } else { 0 },
-    column => if role_in(column.key, healthy, excused) == role {
-      column.value.exact_time()
-    } else {
-      0
-    },
+    row => if role_in(row.key, roles) == role { row.value.exact_time() } else { 0 },
+    column => if role_in(column.key, roles) == role { column.value.exact_time() } else { 0 },
   )
 }
 
