@@ -272,7 +272,7 @@ fn Page.count_move(edit self, from: State, to: State) {
     @figures(move) == (old self).figures(move).plus(Figures { move_count: Int(move == (from, to)) })
   }
 
-  @moves.increment((from, to))
+  @moves.get_or_insert((from, to), 0) += 1
 }
 
 // Frees all that it can, for a page that has stopped growing.

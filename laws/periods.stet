@@ -62,5 +62,12 @@ pub fn effect_on_settled_period(
 
   before = timeline.period_summary(during, asked)
   timeline.report(report.0, report.1)
-  Effect { before, after: timeline.period_summary(during, asked_again) }
+  after = timeline.period_summary(during, asked_again)
+
+  // Taking each summary's roles separately keeps the search short.
+  spec has_roles = (old timeline).has_roles(state => role_in(state, roles))
+  prove if has_roles { failures_of(before, roles) is not none }
+  prove if has_roles { timeline.has_roles(state => role_in(state, roles)) }
+  prove if has_roles { failures_of(after, roles) is not none }
+  Effect { before, after }
 }
