@@ -192,6 +192,12 @@ fn Ledger.turn_page(edit self, state: State, segment: Segment) {
   @looks_to_earlier_page = true
   @latest_start = proof_only(segment.until)
 
+  // Stating what's on these two pages keeps the search short.
+  prove every move: (State, State) {
+    @open.figures(move) == Figures {}
+      and @closed[@closed.size - 1].page.figures(move) == (old self).open.figures(move)
+  }
+
   spec dropped = Int(old @closed.size == @periods.keep)
   prove every index in 0..@closed.size - 1 {
     identical(@closed[index], (old self).closed[index + dropped])

@@ -311,6 +311,10 @@ pub fn Timeline.period_summary(self, during: Moment, at: Moment) -> Summary<Stat
     return Summary.new()
   }
 
+  // Retirement may end the span before `at`, and these two steps keep that search short.
+  prove period.first_moment() <= @span_end(at)
+  prove ledger.periods.is_on_offer(during, @span_end(at))
+
   ledger.summary(during, @visit.state, @observed_segment(at), @counter?.roles)
 }
 
