@@ -229,6 +229,13 @@ internal fn Ledger.summary(
     result.figures(move) == @figures(during, move).plus(latest)
   }
 
+  claim result.failures?.count == if roles is none { none } else { some(@failures(during)) }
+  claim if roles is some(given) {
+    every other: State {
+      (result.counted_role(other) else given.role_of(other)) == given.role_of(other)
+    }
+  }
+
   number = @periods.number_of(during)
   period = @periods.holding(during)
   index = @closed_before(number)

@@ -43,7 +43,6 @@ internal fn pool_moves<State: Key + Copy + Owned>(
   }
 
   for (from, to), count in more {
-    invariant are_in_step(moves, exits)
     invariant every move: (State, State) {
       added = if _rest.has(move) { 0 } else { more.get(move) else 0 }
       (moves.get(move) else 0) == (old moves.get(move) else 0) + added

@@ -203,6 +203,12 @@ internal fn Summary.count_failures(
   roles: Roles<State>,
   lead_up: [State] = [],
 ) {
+  claim @failures?.count == count
+  claim every state: State {
+    is_needed = @states.has(state) or lead_up.has(state)
+    @counted_role(state) == if is_needed { some(roles.role_of(state)) } else { none }
+  }
+
   var states = @states.keys()
   states.extend(lead_up)
   @failures = CountWithRoles.new(count, states, roles)
