@@ -27,33 +27,19 @@
 ## Other rules
 - A summary closes nothing. A report may still be dated before it, and so fill in time that it
   showed as unknown.
-- A report that's older than its entity's latest is refused. Checking for one from the future is the
-  caller's job, since the package reads no clock.
-- The longest stay includes visits that weren't seen whole.
-- A state has to be able to be a Map's key, which leaves out floats, Maps, Sets and records that
-  hold them.
-- A tracker can't be saved, so after a restart the user has to feed in all the reports again.
 - Averages are rounded down to a microsecond.
 - Next states with the same count are listed in the order that the summary first met them. A total
   meets the entities in the order of `tracker.timelines`, where the last takes the place of one
   that's removed. So a removal can reorder the others' states and ties.
-- An entity that's removed leaves the total, along with all its history. If it reports again, it
-  starts afresh.
-- A summary of no entities has zero failures under any roles, and leaves a pool's count alone.
+- A summary of no entities has zero failures under any roles, and leaves a pool's count alone. An
+  entity's period from before its first report, or after its retirement, is the same as that, even
+  if the entity was given no roles.
 - Summaries are only equal if their failures were counted with the same roles, for the same states
   that the count depends on, or if neither has a count.
 - A question about a period is checked for order first, and then for whether the period is on offer.
-  Only after that is the answer none for an entity that never reported.
-- Listing the periods on offer is refused as out of order just as a summary is, or for a tracker, as
-  a total is. The list includes periods from before the first report.
-- With no periods chosen, none is on offer.
-- An empty list of boundaries makes one period, which covers all time.
-- An entity's period from before its first report, or after its retirement, is the same as a summary
-  of no entities. So it has zero failures under any roles, even if the entity was given none.
-- A visit that's ended by retirement is partial, and stays out of the averages, since nobody saw how
-  long the state would have lasted.
+  Only after that is the answer none for an entity that never reported. Listing the periods is
+  refused as out of order just as a summary is, or for a tracker, as a total is.
+- With no periods chosen, none is on offer. An empty list of boundaries makes one period, which
+  covers all time.
 - A period that starts at the very moment of a retirement is after it, unless a report at that
   moment began a visit. Then it has that visit, of no length, and any move or failure.
-- A retirement is shown as soon as it's entered, even if its moment is still to come.
-- A retirement can be moved, earlier or later, but not canceled. The figures are then as if it had
-  always had the new moment, though a report that was refused has to be given again.
